@@ -1,0 +1,17 @@
+# Notes
+
+## Open questions about the spec
+- **A rise from what?** The spec names no starting point, so the traffic says which track each flight takes today, and rises are measured from that. If today's traffic already breaks a capacity or a tailwind limit, the study is refused, since it's no fair starting point.
+- **Which level is capped?** One level for each neighborhood: the average over all periods, with each period's penalty (Lden, if the penalties are 0, 5 and 10 dB). Its nights alone can get louder by more than the cap, if its days get quieter. The cap holds however quiet the neighborhood is, and even if nobody lives there.
+- **May any aircraft fly any track?** The spec gives no destinations, runway lengths or crosswind limits, so it may.
+- **Is a runway one direction or both?** The tailwind limit belongs to a direction. The capacity belongs to the strip, and its two directions share it.
+
+## Rules that must always hold
+1. No flight is lost, added or split: each aircraft type has exactly as many whole flights in each period as it has today.
+2. No runway gets more departures in a period than it can take.
+3. No flight takes off with more tailwind than its runway allows.
+4. No neighborhood's level rises by more than the agreed cap.
+5. The proposal never annoys more people than today's traffic does.
+6. The levels, maps, gains and losses that are printed are those of the allocation that's printed.
+
+## Other rules
