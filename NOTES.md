@@ -15,3 +15,4 @@
 6. The levels, maps, gains and losses that are printed are those of the allocation that's printed.
 
 ## Other rules
+- Nobody is taken to be closer than 30 m to an aircraft.

@@ -1,0 +1,67 @@
+import ./samples { climbing_jet, jet }
+
+fn sel(aircraft: Aircraft, corners: [(F64, F64)], x: F64, y: F64) -> F64 {
+  route: Route = corners.map(((east, north)) => Point { x: east, y: north })
+  decibels_of(Flight(aircraft, route).energy_at(Point { x, y }))
+}
+
+fn level_jet(height_m: F64, speed_kt: F64 = 160.0, thrust: F64 = 50.0) -> Aircraft {
+  jet([(0.0, height_m, speed_kt, thrust), (1000.0, height_m, speed_kt, thrust)])
+}
+
+const eastward = [(0.0, 0.0), (3000.0, 0.0)]
+
+test "a level flyover gives the table's SEL, even beyond the track's last point" {
+  expect sel(level_jet(1000.0), eastward, 1e5, 0.0).is_near(75.0, 0.001)
+  expect sel(level_jet(100.0, thrust: 100.0), eastward, 1e5, 0.0).is_near(95.0, 0.001)
+  expect sel(level_jet(800.0), eastward, 1e5, 600.0).is_near(75.0, 0.001)
+}
+
+test "half the speed doubles the energy, and half the path halves it" {
+  expect sel(level_jet(1000.0, speed_kt: 80.0), eastward, 1e5, 0.0).is_near(78.01, 0.001)
+  expect sel(level_jet(1000.0), eastward, 0.0, 0.0).is_near(71.99, 0.001)
+}
+
+test "the ground absorbs 10.86 dB of the sound that runs along it" {
+  expect sel(level_jet(0.0), eastward, 1e5, 1000.0).is_near(75.0 - 10.857, 0.001)
+}
+
+test "a flight that passes on both sides is heard twice" {
+  out_and_back = [(0.0, 0.0), (2e5, 0.0), (2e5, 1200.0), (0.0, 1200.0)]
+  expect sel(level_jet(800.0), out_and_back, 1e5, 600.0).is_near(78.01, 0.001)
+}
+
+test "a climb is heard in line with the runway, ahead and behind, and fades with distance" {
+  ahead = [0.0, 1000.0, 4000.0, 9000.0, 20000.0].map(x => sel(climbing_jet(), eastward, x, 0.0))
+  behind = [-500.0, -5000.0, -5e4, -5e5].map(x => sel(climbing_jet(), eastward, x, 0.0))
+  expect (ahead + behind).all(level => level.is_finite())
+  expect ahead[1] > ahead[2] > ahead[3] > ahead[4]
+  expect behind[0] > behind[1] > behind[2] > behind[3]
+}
+
+type Coordinate = Int where -20_000 <= it <= 20_000
+
+test "the formula for each segment agrees with adding up the path in 2 m steps" (
+  x: Coordinate,
+  y: Coordinate,
+) {
+  // The path climbs 1 in 10 from a height of 100 m to 2,100 m, and turns north after 5 km.
+  aircraft = jet([(0.0, 100.0, 160.0, 50.0), (20000.0, 2100.0, 160.0, 50.0)])
+  var sum = 0.0, nearest = (F64.infinity(), 0.0, 0.0), flown = 0.0
+  while flown < 1e6 {
+    step = if flown < 30000.0 { 2.0 } else { flown / 100.0 }
+    middle = flown + step / 2.0
+    ground = (min(middle, 5000.0) - F64(x)).hypot(max(middle - 5000.0, 0.0) - F64(y))
+    height = 100.0 + min(middle, 20000.0) / 10.0
+    range = ground.hypot(height)
+    if range < nearest.0 { nearest = (range, ground, height) }
+    sum += (if middle < 20000.0 { step.hypot(step / 10.0) } else { step }) / range.powi(4)
+    flown += step
+  }
+
+  expected = table_sel(aircraft.noise, 50.0, nearest.0.log10())
+    + 10.0 * (sum * nearest.0.powi(3) * 2.0 / pi).log10()
+    - lateral_attenuation_db(nearest.1, nearest.2)
+  turn = [(0.0, 0.0), (5000.0, 0.0), (5000.0, 1000.0)]
+  expect sel(aircraft, turn, F64(x), F64(y)).is_near(expected, 0.05)
+}
