@@ -1,6 +1,9 @@
 // Small made-up inputs that the tests of several modules share.
 import ./aircraft { Aircraft, NoiseCurve, ProfilePoint }
+import ./annoyance { Annoyance }
 import ./curve { Curve, Knot }
+import ./flight { Point }
+import ./study { Hours, Neighborhood, Period, Runway, Strip, Study, Track }
 
 pub fn curve_through(pairs: [(F64, F64)]) -> Curve {
   Curve.through(pairs.map(((x, y)) => Knot { x, y })) else panic("a sample's knots are in order")
@@ -24,4 +27,35 @@ pub fn jet(profile: [(F64, F64, F64, F64)]) -> Aircraft {
 
 pub fn climbing_jet() -> Aircraft {
   jet([(0.0, 0.0, 0.0, 100.0), (2000.0, 0.0, 160.0, 100.0), (22000.0, 2000.0, 240.0, 80.0)])
+}
+
+pub fn calm(hours: Hours, penalty_db: F64 = 0.0) -> Period {
+  Period { name: "calm", hours, wind_from_deg: 0.0, wind_kt: 0.0, penalty_db }
+}
+
+// One strip, with a track straight out to the east and another to the west. A town of 10,000 lies
+// under the first, and a village of 100 under the second. The jet flies level at 1 km, so that its
+// SEL is 75 dB in both. In one calm day, 90 flights go east and 10 go west.
+pub fn town_and_village() -> Study {
+  start = Point { x: 0.0, y: 0.0 }
+  (east, west) = (Point { x: 1e5, y: 0.0 }, Point { x: -1e5, y: 0.0 })
+  Study {
+    strips: [Strip { name: "09/27", departures_per_hour: 10 }],
+    runways: [
+      Runway { name: "09", strip: 0, start, heading_deg: 90.0, max_tailwind_kt: 5.0 },
+      Runway { name: "27", strip: 0, start, heading_deg: 270.0, max_tailwind_kt: 5.0 },
+    ],
+    tracks: [
+      Track { name: "east", runway: 0, route: [start, east] },
+      Track { name: "west", runway: 1, route: [start, west] },
+    ],
+    fleet: [jet([(0.0, 1000.0, 160.0, 50.0), (1000.0, 1000.0, 160.0, 50.0)])],
+    periods: [calm(24)],
+    neighborhoods: [
+      Neighborhood { name: "Town", place: east, population: 10_000 },
+      Neighborhood { name: "Village", place: west, population: 100 },
+    ],
+    annoyance: Annoyance { percent_by_level: curve_through([(0.0, 0.0), (100.0, 100.0)]) },
+    today: [[[90, 10]]],
+  }
 }

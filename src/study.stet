@@ -1,0 +1,64 @@
+// All that the noise office supplies. Its parts refer to each other by their places in these lists.
+import ./aircraft { Aircraft }
+import ./annoyance { Annoyance }
+import ./flight { Point, Route }
+
+pub data Study {
+  strips: List<Strip>,
+  runways: List<Runway>,
+  tracks: List<Track>,
+  fleet: List<Aircraft>,
+  periods: List<Period>,
+  neighborhoods: List<Neighborhood>,
+  annoyance: Annoyance,
+  today: Allocation,
+}
+
+// Hours and rates are exact, so that a capacity is never a flight short through rounding.
+pub type Amount = Decimal(4)
+pub type Hours = Amount where 0 < it <= 1_000_000
+pub type HourlyRate = Amount where 0 <= it <= 1000
+
+// A strip of pavement. The runways that use it, one for each direction, share its capacity.
+pub data Strip { name: Text, departures_per_hour: HourlyRate }
+
+pub data Runway { name: Text, strip: Size, start: Point, heading_deg: F64, max_tailwind_kt: F64 }
+pub data Track { name: Text, runway: Size, route: Route }
+
+// One time of day in one wind. `hours` is how much of the study's time is spent that way.
+pub data Period { name: Text, hours: Hours, wind_from_deg: F64, wind_kt: F64, penalty_db: F64 }
+
+pub data Neighborhood { name: Text, place: Point, population: Int }
+
+// The number of departures, by period, then aircraft type, then track.
+pub type Allocation = List<List<List<Int>>>
+
+pub fn Study.strip_of(self, track: Size) -> Size { @runways[@tracks[track].runway].strip }
+
+pub fn Study.hours(self) -> Amount { @periods.sum(period => period.hours) }
+
+// Returns how many departures fit in the period.
+pub fn Strip.capacity(self, period: Period) -> Int {
+  // It's the largest whole number that isn't above the rate times the hours. Each of those counts
+  // in ten-thousandths.
+  claim result * 100_000_000 <= @departures_per_hour.units * period.hours.units
+  claim (result + 1) * 100_000_000 > @departures_per_hour.units * period.hours.units
+
+  @departures_per_hour.units * period.hours.units / 100_000_000
+}
+
+// A headwind is negative.
+pub fn Runway.tailwind_kt(self, period: Period) -> F64 {
+  -period.wind_kt * (period.wind_from_deg - @heading_deg).to_radians().cos()
+}
+
+// A tailwind that's exactly at the limit is allowed, even if the cosine was rounded up.
+pub fn Runway.is_open(self, period: Period) -> Bool {
+  @tailwind_kt(period) <= @max_tailwind_kt + 1e-9
+}
+
+pub fn Study.is_track_open(self, period: Size, track: Size) -> Bool {
+  @runways[@tracks[track].runway].is_open(@periods[period])
+}
+
+pub fn to_float(amount: Amount) -> F64 { F64(amount.units) / 10_000.0 }
