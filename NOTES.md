@@ -16,3 +16,4 @@
 
 ## Other rules
 - Nobody is taken to be closer than 30 m to an aircraft.
+- A rise or a tailwind that's exactly at its limit is allowed. Each comparison leaves a billionth of a dB or a knot for rounding.

@@ -12,7 +12,7 @@ pub data Study {
   neighborhoods: List<Neighborhood>,
   annoyance: Annoyance,
   today: Allocation,
-}
+} where every track in tracks { track.runway < runways.size }
 
 // Hours and rates are exact, so that a capacity is never a flight short through rounding.
 pub type Amount = Decimal(4)

@@ -1,0 +1,190 @@
+// The rules that an allocation has to keep. The search may propose anything, but only a Plan can be
+// printed, and only an allocation that keeps the rules can become one.
+import ./exposure { Exposure, burden }
+import ./study { Allocation, Study }
+
+// The most that any neighborhood's level may rise, in dB.
+pub type Cap = Decimal(2) where 0 <= it <= 100
+
+pub fn cap_db(cap: Cap) -> F64 { F64(cap.units) / 100.0 }
+
+// Two sums of the same energy can differ in their last digit, which mustn't count as a rise.
+const rounding_db = 1e-9
+
+pub type Breach =
+  | flights_changed
+  | tailwind(period: Size, track: Size)
+  | capacity(period: Size, strip: Size, flights: Int)
+  | rise(neighborhood: Size)
+  | more_annoyed
+
+// Each aircraft type has as many flights in each period as it has today, and no count is negative.
+pub spec fn keeps_flights(study: Study, allocation: Allocation) -> Bool {
+  allocation.size == study.today.size and every period, by_aircraft in allocation {
+    by_aircraft.size == study.today[period].size and every aircraft, by_track in by_aircraft {
+      by_track.size == study.tracks.size
+        and by_track.sum() == study.today[period][aircraft].sum()
+        and every flights in by_track { flights >= 0 }
+    }
+  }
+}
+
+fn has_same_flights(study: Study, allocation: Allocation) -> Bool {
+  claim result == keeps_flights(study, allocation)
+
+  if allocation.size != study.today.size { return false }
+  for period, by_aircraft in allocation {
+    if by_aircraft.size != study.today[period].size { return false }
+    for aircraft, by_track in by_aircraft {
+      if by_track.size != study.tracks.size or by_track.any(flights => flights < 0) { return false }
+      if by_track.sum() != study.today[period][aircraft].sum() { return false }
+    }
+  }
+
+  true
+}
+
+spec fn is_open(study: Study, period: Int, track: Int) -> Bool {
+  study.periods.get(period) is some(weather)
+    and study.tracks.get(track) is some(details)
+    and study.runways[details.runway].is_open(weather)
+}
+
+spec fn only_open(study: Study, period: Int, by_track: [Int]) -> Bool {
+  every track, flights in by_track { flights == 0 or is_open(study, period, track) }
+}
+
+// No flight takes a track whose runway has too much tailwind.
+pub spec fn keeps_tailwinds(study: Study, allocation: Allocation) -> Bool {
+  every period, by_aircraft in allocation {
+    every by_track in by_aircraft { only_open(study, period, by_track) }
+  }
+}
+
+fn closed_track_in_use(study: Study, period: Size, by_track: [Int]) -> Size? {
+  claim (result is none) == only_open(study, period, by_track)
+
+  for track, flights in by_track {
+    invariant every done in 0..track { by_track[done] == 0 or is_open(study, period, done) }
+
+    if flights != 0 and not study.is_track_open(period, track) { return track }
+  }
+
+  none
+}
+
+pub fn tailwind_breach(study: Study, allocation: Allocation) -> Breach? {
+  claim (result is none) == keeps_tailwinds(study, allocation)
+
+  for period, by_aircraft in allocation {
+    for by_track in by_aircraft {
+      if closed_track_in_use(study, period, by_track) is some(track) {
+        return :tailwind(period, track)
+      }
+    }
+  }
+
+  none
+}
+
+spec fn uses_strip(study: Study, track: Int, strip: Int) -> Bool {
+  study.tracks.get(track) is some(details) and study.runways[details.runway].strip == strip
+}
+
+spec fn on_strip(study: Study, by_track: [Int], strip: Int) -> Int {
+  range_list(0, by_track.size).sum(track => {
+    if uses_strip(study, track, strip) { by_track[track] } else { 0 }
+  })
+}
+
+// No strip has more departures in a period than fit, counting all its runways and tracks.
+pub spec fn keeps_capacities(study: Study, allocation: Allocation) -> Bool {
+  allocation.size == study.periods.size and every period, by_aircraft in allocation {
+    every strip, details in study.strips {
+      by_aircraft.sum(by_track => on_strip(study, by_track, strip))
+        <= details.capacity(study.periods[period])
+    }
+  }
+}
+
+// Returns how many of one period's departures use the strip.
+pub fn strip_load(study: Study, by_aircraft: [List<Int>], strip: Size) -> Int {
+  claim result == by_aircraft.sum(by_track => on_strip(study, by_track, strip))
+
+  var load = 0
+  for by_track in by_aircraft {
+    for track, flights in by_track {
+      if study.strip_of(track) == strip { load += flights }
+    }
+  }
+
+  load
+}
+
+pub fn capacity_breach(study: Study, allocation: Allocation) -> Breach? {
+  require allocation.size == study.periods.size
+  claim (result is none) == keeps_capacities(study, allocation)
+
+  for period, by_aircraft in allocation {
+    for strip, details in study.strips {
+      load = strip_load(study, by_aircraft, strip)
+      if load > details.capacity(study.periods[period]) { return :capacity(period, strip, load) }
+    }
+  }
+
+  none
+}
+
+// No level rises by more than the cap.
+pub spec fn keeps_cap(before: [F64], after: [F64], cap: Cap) -> Bool {
+  after.size == before.size
+    and every i, level in after { level - before[i] <= F64(cap.units) / 100.0 + 1e-9 }
+}
+
+fn cap_breach(before: [F64], after: [F64], cap: Cap) -> Breach? {
+  require after.size == before.size
+  claim (result is none) == keeps_cap(before, after, cap)
+
+  for i, level in after {
+    // Written this way round, a level that isn't a number is a breach too.
+    if not (level - before[i] <= cap_db(cap) + rounding_db) { return :rise(i) }
+  }
+
+  none
+}
+
+// An allocation that keeps the rules, with each neighborhood's level before and after it.
+pub type Plan {
+  pub readonly study: read Study,
+  pub readonly cap: Cap,
+  pub readonly allocation: Allocation,
+  pub readonly before: List<F64>,
+  pub readonly after: List<F64>,
+}
+  claim keeps_flights(@study, @allocation)
+  claim keeps_tailwinds(@study, @allocation)
+  claim keeps_capacities(@study, @allocation)
+  claim keeps_cap(@before, @after, @cap)
+  claim burden(@study, @after) <= burden(@study, @before)
+
+// `exposure` is that of the study's neighborhoods.
+pub fn approve(
+  study: read Study,
+  exposure: Exposure,
+  cap: Cap,
+  take allocation: Allocation,
+) -> Plan {
+  claim if succeeds { result.allocation == old allocation and result.cap == cap }
+  claim if succeeds { identical(result.study, study) }
+  claim if succeeds { identical(result.before, exposure.levels(study.today)) }
+  claim if succeeds { identical(result.after, exposure.levels(result.allocation)) }
+
+  if not has_same_flights(study, allocation) { fail Breach.flights_changed }
+  if tailwind_breach(study, allocation) is some(breach) { fail breach }
+  if capacity_breach(study, allocation) is some(breach) { fail breach }
+  before = exposure.levels(study.today)
+  after = exposure.levels(allocation)
+  if cap_breach(before, after, cap) is some(breach) { fail breach }
+  if not (burden(study, after) <= burden(study, before)) { fail Breach.more_annoyed }
+  Plan { study, cap, allocation, before, after }
+}

@@ -1,0 +1,44 @@
+import ./samples { calm, town_and_village }
+import ./study { Period }
+
+fn approves(study: Study, cap: Cap, allocation: Allocation) -> Bool {
+  approve(study, Exposure.of_neighborhoods(study), cap, allocation).allocation == allocation
+}
+
+test "today's traffic is approved, even with a cap of 0" {
+  expect approves(town_and_village(), 0, [[[90, 10]]])
+}
+
+test "flights can't be lost, added, negative or moved to another period" {
+  study = Study { ..town_and_village(), periods: [calm(24), calm(24)], today: [[[9, 1]], [[9, 1]]] }
+  expect approves(study, 100, [[[8, 2]], [[9, 1]]])
+  expect approves(study, 100, [[[8, 1]], [[9, 1]]]) fails :flights_changed
+  expect approves(study, 100, [[[8, 3]], [[9, 1]]]) fails :flights_changed
+  expect approves(study, 100, [[[-1, 11]], [[9, 1]]]) fails :flights_changed
+  expect approves(study, 100, [[[8, 1]], [[9, 2]]]) fails :flights_changed
+  expect approves(study, 100, [[[9, 1]]]) fails :flights_changed
+}
+
+test "not even one flight may take off with too much tailwind" {
+  easterly = Period { ..calm(24), wind_from_deg: 90.0, wind_kt: 6.0 }
+  study = Study { ..town_and_village(), periods: [easterly], today: [[[100, 0]]] }
+  expect approves(study, 100, [[[100, 0]]])
+  expect approves(study, 100, [[[99, 1]]]) fails :tailwind(0, 1)
+}
+
+test "both directions of a strip share its capacity" {
+  expect approves(Study { ..town_and_village(), periods: [calm(10)] }, 100, [[[50, 50]]])
+  expect approves(Study { ..town_and_village(), periods: [calm(9.9999)] }, 100, [
+    [[50, 50]],
+  ]) fails :capacity(0, 0, 100)
+}
+
+test "twice the flights is 3.0103 dB" {
+  expect approves(town_and_village(), 3.02, [[[80, 20]]])
+  expect approves(town_and_village(), 3.01, [[[80, 20]]]) fails :rise(1)
+}
+
+test "an allocation that annoys more people is refused" {
+  study = Study { ..town_and_village(), today: [[[50, 50]]] }
+  expect approves(study, 100, [[[51, 49]]]) fails :more_annoyed
+}
