@@ -1,0 +1,50 @@
+// Reads a CSV file's rows as records, and says where a mistake in them is.
+import csv
+
+// A mistake in the study, in words for the person who has to mend it.
+pub data Mistake { message: Text }
+
+pub data Source { file: Text, line: Int }
+
+pub fn Source.mistake(self, message: Str) -> Mistake {
+  Mistake { message: "{@file}: {message}, on line {@line}" }
+}
+
+// Returns each row with its source. There's at least one. Columns may be in any order, and those
+// that T doesn't name are ignored.
+pub fn rows<T: csv.Csv + Owned>(file: Str, text: Str) -> List<(Source, T)> {
+  var found = List<(Source, T)>()
+  {
+    var reader = csv.named_reader(text, ',')
+    while reader.next() {
+      // A spreadsheet saves a blank row as a line of commas.
+      if reader.row.all(cell => cell.is_blank()) { continue }
+      record = reader.decode<T>(csv.RecordOptions { trim_cells: true })
+      found.push((Source { file, line: reader.line }, record))
+    }
+  } catch e {
+    fail Mistake { message: "{file}: {e}" }
+  }
+
+  if found.is_empty() { fail Mistake { message: "{file}: there are no rows" } }
+  found
+}
+
+pub type Name = Text where not it.is_empty(), "can't be blank"
+
+// The names of one kind of thing, such as runways, numbered in the order that they first appear.
+pub type Names { kind: Text, file: Text, numbers: Map<Text, Size> = Map() }
+
+pub fn Names.new(kind: Str, file: Str) -> Names { Names { kind, file } }
+
+// Returns the name's number, and gives it the next one if it's new.
+pub fn Names.number(edit self, name: Str) -> Size { @numbers.get_or_insert(name, @numbers.size) }
+
+pub fn Names.add_new(edit self, source: Source, name: Str) {
+  if @numbers.has(name) { fail source.mistake("{@kind} \"{name}\" is listed twice") }
+  _ = @number(name)
+}
+
+pub fn Names.find(self, source: Source, name: Str) -> Size {
+  @numbers.get(name) else fail source.mistake("{@kind} \"{name}\" isn't in {@file}")
+}
