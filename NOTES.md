@@ -17,3 +17,5 @@
 ## Other rules
 - Nobody is taken to be closer than 30 m to an aircraft.
 - A rise or a tailwind that's exactly at its limit is allowed. Each comparison leaves a billionth of a dB or a knot for rounding.
+- An aircraft type with one thrust setting in its noise table may only use that thrust in its profile.
+- A noise table that gets louder with distance is refused.

@@ -1,0 +1,53 @@
+import ./aircraft { table_sel }
+
+const profiles = "aircraft,distance_m,height_m,speed_kt,thrust\n"
+const noise = "aircraft,thrust,distance_m,sel_db\n"
+const climb = "jet,0,0,0,90\njet,2000,0,150,90\n"
+const table_rows = "jet,90,100,95\njet,90,1000,80\n"
+
+fn problem(profile_rows: Str, noise_rows: Str) -> Text {
+  _ = read_fleet(profiles + profile_rows, noise + noise_rows) catch e { return e.message }
+  "none"
+}
+
+test "types may be interleaved, and a noise table may be in any order" {
+  (fleet, _) = read_fleet(
+    profiles + "jet,0,0,0,90\nprop,0,0,0,1\njet,2000,0,150,80\nprop,900,10,99,1\n",
+    noise
+      + "prop,1,1000,60\njet,90,1000,80\njet,70,1000,70\njet,90,100,95\njet,70,100,85\nprop,1,10,90\n",
+  )
+  expect fleet.map(aircraft => aircraft.name) == ["jet", "prop"]
+  expect fleet[1].profile[1]
+    == ProfilePoint { distance_m: 900.0, height_m: 10.0, speed_kt: 99.0, thrust: 1.0 }
+  expect table_sel(fleet[0].noise, 80.0, 2.5) == 82.5
+  expect table_sel(fleet[1].noise, 1.0, 2.0) == 75.0
+}
+
+test "mistakes in a profile" {
+  expect problem(climb, table_rows) == "none"
+  expect problem("jet,0,0,0,90\n", table_rows)
+    == "profiles.csv: a profile needs at least two points, on line 2"
+  expect problem("jet,5,0,0,90\n", table_rows)
+    == "profiles.csv: a profile has to start at distance 0, on line 2"
+  expect problem(climb + "jet,2000,9,150,90\n", table_rows)
+    == "profiles.csv: the distance has to increase, on line 4"
+  expect problem(climb + "jet,3000,9,0,90\n", table_rows)
+    == "profiles.csv: only a profile's first speed may be below 1, on line 4"
+  expect problem(climb + "jet,3000,-9,150,90\n", table_rows)
+    == "profiles.csv: height_m: must be 0 to 1,000,000, on line 4"
+  expect problem(climb + "jet,3000,9,150,80\n", table_rows)
+    == `profiles.csv: noise.csv has only one thrust for "jet", and it isn't this one, on line 4`
+}
+
+test "mistakes in a noise table" {
+  expect problem(climb + "prop,0,0,0,1\nprop,9,0,9,1\n", table_rows)
+    == `noise.csv: "prop" has no rows`
+  expect problem(climb, table_rows + "jat,90,2000,70\n")
+    == `noise.csv: aircraft "jat" isn't in profiles.csv, on line 4`
+  expect problem(climb, table_rows + "jet,90,2000,81\n")
+    == "noise.csv: the SEL is higher than at a shorter distance, on line 4"
+  expect problem(climb, table_rows + "jet,70,1000,70\n")
+    == "noise.csv: this thrust needs two or more distances, with none repeated, on line 4"
+  expect problem(climb, table_rows + "jet,90,1000,81\n")
+    == "noise.csv: this thrust needs two or more distances, with none repeated, on line 2"
+}
