@@ -19,3 +19,5 @@
 - A rise or a tailwind that's exactly at its limit is allowed. Each comparison leaves a billionth of a dB or a knot for rounding.
 - An aircraft type with one thrust setting in its noise table may only use that thrust in its profile.
 - A noise table that gets louder with distance is refused.
+- A track's first leg has to be within 20° of its runway's heading, so that it can't be judged by the wrong runway's tailwind. A point within 1 m of the one before is dropped.
+- A repeated name or traffic row is refused, and so are a study with no flights and an annoyance curve that falls.

@@ -3,6 +3,7 @@ import ./aircraft { Aircraft, NoiseCurve, ProfilePoint }
 import ./annoyance { Annoyance }
 import ./curve { Curve, Knot }
 import ./flight { Point }
+import ./reading { Files }
 import ./study { Hours, Neighborhood, Period, Runway, Strip, Study, Track }
 
 pub fn curve_through(pairs: [(F64, F64)]) -> Curve {
@@ -57,5 +58,20 @@ pub fn town_and_village() -> Study {
     ],
     annoyance: Annoyance { percent_by_level: curve_through([(0.0, 0.0), (100.0, 100.0)]) },
     today: [[[90, 10]]],
+  }
+}
+
+// Nearly the study of `town_and_village`, as files, and with the places 20 km from the runway.
+pub fn town_and_village_files() -> Files {
+  Files {
+    runways: "runway,strip,x_m,y_m,heading_deg,max_tailwind_kt,departures_per_hour\n"
+      + "09,09/27,0,0,90,5,10\n27,09/27,0,0,270,5,10\n",
+    tracks: "track,runway,x_m,y_m\neast,09,3000,0\nwest,27,-3000,0\n",
+    profiles: "aircraft,distance_m,height_m,speed_kt,thrust\njet,0,1000,160,50\njet,1000,1000,160,50\n",
+    noise: "aircraft,thrust,distance_m,sel_db\njet,50,100,90\njet,50,1000,75\njet,50,10000,55\n",
+    neighborhoods: "neighborhood,x_m,y_m,population\nTown,20000,0,10000\nVillage,-20000,0,100\n",
+    periods: "period,hours,wind_from_deg,wind_kt,penalty_db\ncalm,24,0,0,0\n",
+    traffic: "period,aircraft,track,flights\ncalm,jet,east,90\ncalm,jet,west,10\n",
+    annoyance: "level_db,percent_annoyed\n0,0\n100,100\n",
   }
 }

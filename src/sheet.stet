@@ -48,3 +48,5 @@ pub fn Names.add_new(edit self, source: Source, name: Str) {
 pub fn Names.find(self, source: Source, name: Str) -> Size {
   @numbers.get(name) else fail source.mistake("{@kind} \"{name}\" isn't in {@file}")
 }
+
+pub fn Names.count(self) -> Size { @numbers.size }

@@ -1,0 +1,195 @@
+// Turns the study's CSV files into a Study, and refuses one that doesn't make sense.
+import csv { Csv }
+import ./annoyance { Annoyance }
+import ./curve { Curve, Knot }
+import ./flight { Point }
+import ./plan
+import ./reading_fleet { Decibels, read_fleet }
+import ./sheet { Mistake, Name, Names }
+import ./study { Allocation, HourlyRate, Hours, Neighborhood, Period, Runway, Strip, Study, Track }
+
+// The text of each file.
+pub data Files {
+  runways: Text,
+  tracks: Text,
+  profiles: Text,
+  noise: Text,
+  neighborhoods: Text,
+  periods: Text,
+  traffic: Text,
+  annoyance: Text,
+}
+
+// These ranges are far wider than any real airport needs. They keep the arithmetic finite.
+type Coordinate = F64 where -1e8 <= it <= 1e8, "must be within 100,000 km of the origin"
+type Bearing = F64 where 0.0 <= it <= 360.0, "must be 0 to 360"
+type Knots = F64 where 0.0 <= it <= 1000.0, "must be 0 to 1,000"
+type Penalty = F64 where 0.0 <= it <= 100.0, "must be 0 to 100"
+type Percent = F64 where 0.0 <= it <= 100.0, "must be 0 to 100"
+type Count = Int where 0 <= it <= 1_000_000_000
+
+data RunwayRow is Csv {
+  runway: Name,
+  strip: Name,
+  x_m: Coordinate,
+  y_m: Coordinate,
+  heading_deg: Bearing,
+  max_tailwind_kt: Knots,
+  departures_per_hour: HourlyRate,
+}
+
+data PeriodRow is Csv {
+  period: Name,
+  hours: Hours,
+  wind_from_deg: Bearing,
+  wind_kt: Knots,
+  penalty_db: Penalty,
+}
+
+data TrackRow is Csv { track: Name, runway: Name, x_m: Coordinate, y_m: Coordinate }
+data PlaceRow is Csv { neighborhood: Name, x_m: Coordinate, y_m: Coordinate, population: Count }
+data TrafficRow is Csv { period: Name, aircraft: Name, track: Name, flights: Count }
+data AnnoyanceRow is Csv { level_db: Decibels, percent_annoyed: Percent }
+
+pub fn read_study(files: Files) -> Study {
+  (strips, runways, runway_names) = read_runways(files.runways)
+  (tracks, track_names) = read_tracks(files.tracks, runways, runway_names)
+  (fleet, aircraft_names) = read_fleet(files.profiles, files.noise)
+  (periods, period_names) = read_periods(files.periods)
+  neighborhoods = read_neighborhoods(files.neighborhoods)
+  annoyance = read_annoyance(files.annoyance)
+  today = read_traffic(files.traffic, period_names, aircraft_names, track_names)
+  study = Study { strips, runways, tracks, fleet, periods, neighborhoods, annoyance, today }
+  check_today(study)
+  study
+}
+
+fn read_runways(text: Str) -> (List<Strip>, List<Runway>, Names) {
+  var strips = List<Strip>(), strip_names = Names("strip", "runways.csv")
+  var runways = List<Runway>(), names = Names("runway", "runways.csv")
+  for (source, row) in sheet.rows<RunwayRow>("runways.csv", text) {
+    RunwayRow { runway: name, heading_deg, max_tailwind_kt, departures_per_hour, .. } = row
+    names.add_new(source, name)
+    strip = strip_names.number(row.strip)
+    if strip == strips.size { strips.push(Strip { name: row.strip, departures_per_hour }) }
+    if strips[strip].departures_per_hour != departures_per_hour {
+      fail source.mistake("runways on the same strip need the same departures_per_hour")
+    }
+
+    start = Point { x: row.x_m, y: row.y_m }
+    runways.push(Runway { name, strip, start, heading_deg, max_tailwind_kt })
+  }
+
+  (strips, runways, names)
+}
+
+fn read_tracks(text: Str, runways: [Runway], runway_names: Names) -> (List<Track>, Names) {
+  var tracks = List<Track>(), names = Names("track", "tracks.csv")
+  for name, rows in sheet.rows<TrackRow>("tracks.csv", text).group_by(((_, row)) => row.track) {
+    _ = names.number(name)
+    (first_source, first) = rows[0]
+    runway = runway_names.find(first_source, first.runway)
+    var route: List<Point> = [runways[runway].start]
+    for (source, row) in rows {
+      if row.runway != first.runway { fail source.mistake("a track can have only one runway") }
+      point = Point { x: row.x_m, y: row.y_m }
+      if point.distance_to(route[route.size - 1]) >= 1.0 { route.push(point) }
+    }
+
+    if route.size < 2 or not is_ahead(runways[runway], route[1]) {
+      fail first_source.mistake("a track has to start within 20 degrees of its runway's heading")
+    }
+
+    tracks.push(Track { name, runway, route })
+  }
+
+  (tracks, names)
+}
+
+// A track that was given the wrong runway would be judged by the wrong tailwind.
+fn is_ahead(runway: Runway, point: Point) -> Bool {
+  bearing = (point.x - runway.start.x).atan2(point.y - runway.start.y).to_degrees()
+  ((bearing - runway.heading_deg + 180.0).floor_mod(360.0) - 180.0).abs() <= 20.0
+}
+
+fn read_periods(text: Str) -> (List<Period>, Names) {
+  var periods = List<Period>(), names = Names("period", "periods.csv")
+  for (source, row) in sheet.rows<PeriodRow>("periods.csv", text) {
+    PeriodRow { period: name, hours, wind_from_deg, wind_kt, penalty_db } = row
+    names.add_new(source, name)
+    periods.push(Period { name, hours, wind_from_deg, wind_kt, penalty_db })
+  }
+
+  (periods, names)
+}
+
+fn read_neighborhoods(text: Str) -> List<Neighborhood> {
+  var neighborhoods = List<Neighborhood>(), names = Names("neighborhood", "neighborhoods.csv")
+  for (source, row) in sheet.rows<PlaceRow>("neighborhoods.csv", text) {
+    names.add_new(source, row.neighborhood)
+    place = Point { x: row.x_m, y: row.y_m }
+    neighborhoods.push(Neighborhood { name: row.neighborhood, place, population: row.population })
+  }
+
+  neighborhoods
+}
+
+fn read_annoyance(text: Str) -> Annoyance {
+  var knots = List<Knot>()
+  for (source, row) in sheet.rows<AnnoyanceRow>("annoyance.csv", text) {
+    if knots.last() is some(before) {
+      if row.level_db < before.x + 1e-6 { fail source.mistake("the level has to increase") }
+      if row.percent_annoyed < before.y { fail source.mistake("the percentage can't fall") }
+    }
+
+    knots.push(Knot { x: row.level_db, y: row.percent_annoyed })
+  }
+
+  percent_by_level = Curve.through(knots)
+    else fail Mistake { message: "annoyance.csv: the curve needs at least two points" }
+  Annoyance { percent_by_level }
+}
+
+fn read_traffic(text: Str, periods: Names, fleet: Names, tracks: Names) -> Allocation {
+  var today =
+    List.filled(periods.count(), List.filled(fleet.count(), List.filled(tracks.count(), 0)))
+  var seen = Set<(Size, Size, Size)>(), total = 0
+  for (source, row) in sheet.rows<TrafficRow>("traffic.csv", text) {
+    period = periods.find(source, row.period)
+    aircraft = fleet.find(source, row.aircraft)
+    track = tracks.find(source, row.track)
+    if seen.has((period, aircraft, track)) {
+      fail source.mistake("this period, aircraft and track are listed twice")
+    }
+
+    seen.add((period, aircraft, track))
+    today[period][aircraft][track] = row.flights
+    total += row.flights
+  }
+
+  if total == 0 {
+    fail Mistake { message: "traffic.csv: there are no flights to share out" }
+  }
+
+  today
+}
+
+// Rises are measured from today's traffic, so it has to be something that may be flown.
+fn check_today(study: Study) {
+  if plan.tailwind_breach(study, study.today) is some(:tailwind(at, track)) {
+    (period, runway) = (study.periods[at], study.runways[study.tracks[track].runway])
+    fail Mistake {
+      message: "traffic.csv: in \"{period.name}\", runway \"{runway.name}\" has flights, but its "
+        + "tailwind of {runway.tailwind_kt(period).round_to(3)} kt is over its limit of "
+        + "{runway.max_tailwind_kt}",
+    }
+  }
+
+  if plan.capacity_breach(study, study.today) is some(:capacity(at, strip, flights)) {
+    period = study.periods[at]
+    fail Mistake {
+      message: "traffic.csv: in \"{period.name}\", strip \"{study.strips[strip].name}\" has "
+        + "{flights} flights, but room for {study.strips[strip].capacity(period)}",
+    }
+  }
+}

@@ -1,0 +1,79 @@
+import ./samples { town_and_village, town_and_village_files }
+
+// Returns the message for the sample files after a change to them.
+fn problem(change: fn(edit Files)) -> Text {
+  var files = town_and_village_files()
+  change(edit files)
+  _ = read_study(files) catch e { return e.message }
+  "none"
+}
+
+test "the files give the study" {
+  study = read_study(town_and_village_files())
+  expected = town_and_village()
+  expect study.strips == expected.strips and study.runways == expected.runways
+  expect study.periods == expected.periods and study.today == expected.today
+  expect study.annoyance == expected.annoyance
+  expect study.tracks[1] == Track {
+    name: "west",
+    runway: 1,
+    route: [Point { x: 0.0, y: 0.0 }, Point { x: -3000.0, y: 0.0 }],
+  }
+
+  expect study.neighborhoods[1]
+    == Neighborhood { name: "Village", place: Point { x: -20000.0, y: 0.0 }, population: 100 }
+}
+
+test "a track may list the start of the roll, or repeat a point" {
+  var files = town_and_village_files()
+  files.tracks += "turn,09,0,0\nturn,09,2000,0\nturn,09,2000,0\nturn,09,3000,900\n"
+  expect read_study(files).tracks[2].route.map(point => point.x) == [0.0, 2000.0, 3000.0]
+}
+
+test "mistakes in runways and tracks" {
+  expect problem(files => files.runways += "09,b,0,0,90,5,10\n")
+    == `runways.csv: runway "09" is listed twice, on line 4`
+  expect problem(files => files.runways += "09X,09/27,0,0,90,5,11\n")
+    == "runways.csv: runways on the same strip need the same departures_per_hour, on line 4"
+  expect problem(files => files.tracks += "north,36,0,1000\n")
+    == `tracks.csv: runway "36" isn't in runways.csv, on line 4`
+  expect problem(files => files.tracks += "east,27,9000,0\n")
+    == "tracks.csv: a track can have only one runway, on line 4"
+  expect problem(files => files.tracks += each("back,27,3000,0\n", "stays,27,0,0\n"))
+    == "tracks.csv: a track has to start within 20 degrees of its runway's heading, on line 4"
+}
+
+test "mistakes in periods, neighborhoods and the annoyance curve" {
+  expect problem(files => files.periods += "calm,1,0,0,0\n")
+    == `periods.csv: period "calm" is listed twice, on line 3`
+  expect problem(files => files.periods += "never,0,0,0,0\n")
+    .starts_with("periods.csv: hours: must")
+  expect problem(files => files.neighborhoods += "Town,1,1,1\n")
+    == `neighborhoods.csv: neighborhood "Town" is listed twice, on line 4`
+  expect problem(files => files.neighborhoods += "Nowhere,NaN,1,1\n")
+    .starts_with("neighborhoods.csv: x_m:")
+  expect problem(files => files.annoyance += "100,100\n")
+    == "annoyance.csv: the level has to increase, on line 4"
+  expect problem(files => files.annoyance += "110,99\n")
+    == "annoyance.csv: the percentage can't fall, on line 4"
+  expect problem(files => files.annoyance = "level_db,percent_annoyed\n50,5\n")
+    == "annoyance.csv: the curve needs at least two points"
+}
+
+test "mistakes in the traffic" {
+  expect problem(files => files.traffic += "calm,jet,east,1\n")
+    == "traffic.csv: this period, aircraft and track are listed twice, on line 4"
+  expect problem(files => files.traffic += "calm,prop,east,1\n")
+    == `traffic.csv: aircraft "prop" isn't in profiles.csv, on line 4`
+  expect problem(files => files.traffic = files.traffic.replace("90", each("-90", "90.5")))
+    .starts_with("traffic.csv: flights:")
+  expect problem(files => files.traffic = "period,aircraft,track,flights\ncalm,jet,east,0\n")
+    == "traffic.csv: there are no flights to share out"
+}
+
+test "today's traffic has to keep the runways' limits" {
+  expect problem(files => files.periods = files.periods.replace("24,0,0", "24,270,6"))
+    == `traffic.csv: in "calm", runway "09" has flights, but its tailwind of 6 kt is over its limit of 5`
+  expect problem(files => files.traffic = files.traffic.replace("90", "231"))
+    == `traffic.csv: in "calm", strip "09/27" has 241 flights, but room for 240`
+}
