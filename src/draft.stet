@@ -1,0 +1,122 @@
+// An allocation that the search is working on, and the moves that change it. Every move keeps the
+// flight counts, the capacities and the tailwind limits. The cap is left to the caller.
+import ./exposure { Exposure }
+import ./flight { energy_of }
+import ./plan { Cap, cap_db, strip_load }
+import ./study { Allocation, Study }
+
+// What stays the same throughout a search.
+pub data Problem {
+  study: read Study,
+  exposure: read Exposure,
+  open_tracks: List<List<Size>>,  // by period
+  limits: List<F64>,              // the most energy that each neighborhood may get
+}
+
+// This is less than the rounding that a Plan allows, so that what fits here is always approved.
+const rounding_db = 5e-10
+
+pub fn Problem.new(study: read Study, exposure: read Exposure, cap: Cap) -> Problem {
+  tracks = List.filled_by(study.tracks.size, track => Size(track))
+  open_tracks = List.filled_by(
+    study.periods.size,
+    period => tracks.filter(track => study.is_track_open(period, track)),
+  )
+  factor = energy_of(cap_db(cap) + rounding_db)
+  limits = exposure.energies(study.today).map(energy => energy * factor)
+  Problem { study, exposure, open_tracks, limits }
+}
+
+// Takes flights of one type from one track to another.
+pub data Shift { aircraft: Size, from: Size, to: Size }
+
+// Shifts that are made together in one period, each with the same number of flights. A second shift
+// makes room for the first on a full strip.
+pub data Move { period: Size, shifts: List<Shift> }
+
+pub type Draft {
+  pub readonly allocation: Allocation,
+  pub readonly room: List<List<Int>>,  // by period and strip
+  pub readonly energies: List<F64>,    // by neighborhood
+}
+
+pub fn Draft.new(problem: Problem, take allocation: Allocation) -> Draft {
+  study = problem.study
+  room = List.filled_by(study.periods.size, period => List.filled_by(study.strips.size, strip => {
+    study.strips[strip].capacity(study.periods[period])
+      - strip_load(study, allocation[period], strip)
+  }))
+
+  Draft { energies: problem.exposure.energies(allocation), room, allocation }
+}
+
+// Drops the rounding errors that moves have left in the energies.
+pub fn Draft.recount(edit self, problem: Problem) {
+  @energies = problem.exposure.energies(@allocation)
+}
+
+// Returns how many flights the move can take, given the flights that there are and the strips'
+// room.
+pub fn Draft.most_flights(self, problem: Problem, move: Move) -> Int {
+  study = problem.study
+  var most = Int.max_value()
+  for shift in move.shifts {
+    most = min(most, @allocation[move.period][shift.aircraft][shift.from])
+    strip = study.strip_of(shift.to)
+    gain = move.shifts.count(other => study.strip_of(other.to) == strip)
+      - move.shifts.count(other => study.strip_of(other.from) == strip)
+    if gain > 0 { most = min(most, @room[move.period][strip] / gain) }
+  }
+
+  most
+}
+
+// Returns the energy that each neighborhood gains for each flight that the move takes.
+pub fn Problem.effect_of(self, move: Move) -> List<F64> {
+  weight = @exposure.weight(move.period)
+  var effect = List.filled(@limits.size, 0.0)
+  for shift in move.shifts {
+    from = @exposure.footprint(shift.aircraft, shift.from)
+    to = @exposure.footprint(shift.aircraft, shift.to)
+    for i, edit gain in effect { gain += weight * (to[i] - from[i]) }
+  }
+
+  effect
+}
+
+// Returns how many flights, up to `most`, can have this effect before a neighborhood hits its cap.
+pub fn Draft.most_within_cap(self, problem: Problem, effect: [F64], most: Int) -> Int {
+  var flights = F64(most)
+  for i, gain in effect {
+    spare = problem.limits[i] - @energies[i]
+    if gain > 0.0 and gain * flights > spare {
+      flights = (spare / gain).floor()
+      if flights < 1.0 { return 0 }
+    }
+  }
+
+  flights.to_int() else panic("it's a whole number from 0 to `most`")
+}
+
+// `effect` is the move's, from `effect_of`.
+pub fn Draft.apply(edit self, problem: Problem, move: Move, effect: [F64], flights: Int) {
+  for shift in move.shifts {
+    transfer(edit @allocation[move.period][shift.aircraft], shift.from, shift.to, flights)
+    edit room = @room[move.period]
+    transfer(
+      edit room,
+      problem.study.strip_of(shift.to),
+      problem.study.strip_of(shift.from),
+      flights,
+    )
+  }
+
+  for i, edit energy in @energies { energy += F64(flights) * effect[i] }
+}
+
+fn transfer(edit counts: List<Int>, from: Size, to: Size, amount: Int) {
+  claim counts.size == old counts.size and counts.sum() == (old counts).sum()
+
+  counts[from] -= amount
+  counts[to] += amount
+}
