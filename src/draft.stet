@@ -30,6 +30,10 @@ pub fn Problem.new(study: read Study, exposure: read Exposure, cap: Cap) -> Prob
 // Takes flights of one type from one track to another.
 pub data Shift { aircraft: Size, from: Size, to: Size }
 
+pub fn Shift.undoes(self, other: Shift) -> Bool {
+  @aircraft == other.aircraft and @from == other.to and @to == other.from
+}
+
 // Shifts that are made together in one period, each with the same number of flights. A second shift
 // makes room for the first on a full strip.
 pub data Move { period: Size, shifts: List<Shift> }

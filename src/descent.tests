@@ -1,0 +1,47 @@
+import ./exposure { Exposure }
+import ./plan { Cap }
+import ./samples { calm, jet, town_and_village }
+import ./study { Allocation, HourlyRate, Runway, Strip, Study }
+
+fn descended(study: Study, cap: Cap) -> Allocation {
+  exposure = Exposure.of_neighborhoods(study)
+  problem = Problem(study, exposure, cap)
+  var draft = Draft(problem, study.today)
+  descend(problem, Objective(problem), edit draft)
+  draft.allocation
+}
+
+// The sample, over ten hours, with a strip for each runway.
+fn on_two_strips(east_per_hour: HourlyRate, west_per_hour: HourlyRate) -> Study {
+  var study = Study { ..town_and_village(), periods: [calm(10)] }
+  study.strips = [east_per_hour, west_per_hour].map(rate => {
+    Strip { name: "strip", departures_per_hour: rate }
+  })
+
+  study.runways[1] = Runway { ..study.runways[1], strip: 1 }
+  study
+}
+
+test "flights leave the town until the village reaches its cap" {
+  expect descended(town_and_village(), 0) == [[[90, 10]]]
+  expect descended(town_and_village(), 3) == [[[81, 19]]]
+  expect descended(town_and_village(), 6.03) == [[[60, 40]]]
+  expect descended(town_and_village(), 11) == [[[0, 100]]]
+}
+
+test "flights leave the town until the other strip is full" {
+  expect descended(on_two_strips(9, 3), 20) == [[[70, 30]]]
+}
+
+test "loud and quiet aircraft change places when both strips are full" {
+  var study = on_two_strips(5, 5)
+  study.fleet.push(jet([(0.0, 1000.0, 160.0, 100.0), (1000.0, 1000.0, 160.0, 100.0)]))
+  study.today = [[[0, 50], [50, 0]]]
+  expect descended(study, 20) == [[[50, 0], [0, 50]]]
+}
+
+test "the best count is found beyond a rise, and a tie moves nothing" {
+  expect best_count(100, count => F64((count - 16).abs() + 1)) == 16
+  expect best_count(100, count => if count < 100 { F64(10 + count) } else { 5.0 }) == 100
+  expect best_count(100, _ => 7.0) == 0
+}
