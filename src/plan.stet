@@ -174,6 +174,7 @@ pub fn approve(
   cap: Cap,
   take allocation: Allocation,
 ) -> Plan {
+  from study
   claim if succeeds { result.allocation == old allocation and result.cap == cap }
   claim if succeeds { identical(result.study, study) }
   claim if succeeds { identical(result.before, exposure.levels(study.today)) }
