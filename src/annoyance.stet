@@ -8,8 +8,3 @@ pub data Annoyance { percent_by_level: Curve }
 pub fn Annoyance.share_at(self, level_db: F64) -> F64 {
   @percent_by_level.at(level_db).clamp(0.0, 100.0) / 100.0
 }
-
-// Returns how fast the share grows, per dB.
-pub fn Annoyance.slope_at(self, level_db: F64) -> F64 {
-  if 0.0 < @share_at(level_db) < 1.0 { @percent_by_level.slope_at(level_db) / 100.0 } else { 0.0 }
-}

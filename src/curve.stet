@@ -20,11 +20,6 @@ pub fn Curve.at(self, x: F64) -> F64 {
   interpolate(@knots[piece], @knots[piece + 1], x)
 }
 
-pub fn Curve.slope_at(self, x: F64) -> F64 {
-  piece = @piece_at(x)
-  (@knots[piece + 1].y - @knots[piece].y) / (@knots[piece + 1].x - @knots[piece].x)
-}
-
 // Returns the index of the knot that starts the piece for x.
 fn Curve.piece_at(self, x: F64) -> Size {
   @knots[1..@knots.size - 1].partition_point(knot => knot.x <= x)

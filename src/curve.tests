@@ -5,7 +5,6 @@ test "a curve passes through its knots, and continues beyond its ends" {
   expect [0.0, 2.0, 6.0].map(x => curve.at(x)) == [1.0, 5.0, 3.0]
   expect [1.0, 4.0].map(x => curve.at(x)) == [3.0, 4.0]
   expect [-1.0, 10.0].map(x => curve.at(x)) == [-1.0, 1.0]
-  expect [-1.0, 1.0, 4.0, 10.0].map(x => curve.slope_at(x)) == [2.0, 2.0, -0.5, -0.5]
 }
 
 test "a curve needs two knots, in order" {

@@ -1,100 +1,34 @@
-// Improves a draft one move at a time.
-import math
-import ./draft { Draft, Move, Problem, Shift }
-import ./objective { Objective }
+// Improves a draft one move at a time, without ever going over the cap.
+import ./draft { Draft, Problem }
+import ./sweep { Guide, sweep }
 
 // A gain of less than this part of the cost may be only rounding.
 const least_gain = 1e-12
 
-// A sweep nearly always settles well before this. It stops a long crawl between two caps.
+// A descent nearly always settles well before this. It stops a long crawl between two caps.
 const max_sweeps = 30
 
-// Makes moves that lower the cost and keep the cap, until there are none.
-pub fn descend(problem: Problem, objective: Objective, edit draft: Draft) {
+// Makes moves that lower the burden, until there are none.
+pub fn descend(problem: Problem, edit draft: Draft) {
   for _ in 0..max_sweeps {
-    if not sweep(problem, objective, edit draft) { return }
+    if not sweep(problem, TrueBurden {}, edit draft) { return }
   }
 }
 
-// Tries to move each group of flights to each other open track, and returns whether any moved.
-fn sweep(problem: Problem, objective: Objective, edit draft: Draft) -> Bool {
-  draft.recount(problem)
-  fleet_size = problem.study.fleet.size
-  var gradient = objective.gradient(draft.energies)
-  var prices = List.filled_by(fleet_size, aircraft => track_prices(problem, gradient, aircraft))
-  var has_moved = false
-  for period, open_tracks in problem.open_tracks {
-    for aircraft in 0..fleet_size {
-      for from in open_tracks {
-        if draft.allocation[period][aircraft][from] == 0 { continue }
-        prices[aircraft] = track_prices(problem, gradient, aircraft)
-        for to in open_tracks.sorted_by(track => prices[aircraft][track]) {
-          if to == from { continue }
-          move =
-            with_room(problem, draft, prices, period, Shift { aircraft, from, to }) else continue
-          if try_move(problem, objective, edit draft, move) {
-            gradient = objective.gradient(draft.energies)
-            has_moved = true
-          }
+type TrueBurden {}
 
-          if draft.allocation[period][aircraft][from] == 0 { break }
-        }
-      }
-    }
+TrueBurden is Guide {
+  fn gradient(self, problem: Problem, draft: Draft) -> List<F64> {
+    problem.gradient(draft.energies, 0.01)
   }
 
-  has_moved
-}
+  fn is_worth_trying(self, _price: F64) -> Bool { true }
 
-// Estimates what one more flight of this type would cost on each track, before the period's weight.
-fn track_prices(problem: Problem, gradient: [F64], aircraft: Size) -> List<F64> {
-  List.filled_by(
-    problem.study.tracks.size,
-    track => math.dot(gradient, problem.exposure.footprint(aircraft, track)),
-  )
-}
-
-// Returns the shift as a move. If its strip is full, the flights that are cheapest to move leave.
-fn with_room(
-  problem: Problem,
-  draft: Draft,
-  prices: [List<F64>],
-  period: Size,
-  shift: Shift,
-) -> Move? {
-  study = problem.study
-  (vacated, wanted) = (study.strip_of(shift.from), study.strip_of(shift.to))
-  if wanted == vacated or draft.room[period][wanted] > 0 { return Move { period, shifts: [shift] } }
-
-  exits = problem.open_tracks[period].filter(track => {
-    study.strip_of(track) == vacated or draft.room[period][study.strip_of(track)] > 0
-  })
-
-  var cheapest: Shift? = none, lowest_price = F64.infinity()
-  for aircraft, by_track in draft.allocation[period] {
-    for from, flights in by_track {
-      if flights == 0 or study.strip_of(from) != wanted { continue }
-      for to in exits {
-        other = Shift { aircraft, from, to }
-        price = prices[aircraft][to] - prices[aircraft][from]
-        if price < lowest_price and not other.undoes(shift) {
-          (cheapest, lowest_price) = (other, price)
-        }
-      }
-    }
+  fn flights_to_move(self, problem: Problem, draft: Draft, effect: [F64], most: Int) -> Int {
+    allowed = draft.most_within_cap(problem, effect, most)
+    if allowed == 0 { return 0 }
+    best_count(allowed, count => problem.burden_after(draft.energies, effect, count))
   }
-
-  Move { period, shifts: [shift, try cheapest] }
-}
-
-// Makes the move with the best number of flights that it finds, and returns false if that's none.
-fn try_move(problem: Problem, objective: Objective, edit draft: Draft, move: Move) -> Bool {
-  effect = problem.effect_of(move)
-  most = draft.most_within_cap(problem, effect, draft.most_flights(problem, move))
-  if most == 0 { return false }
-  flights = best_count(most, count => objective.cost(draft.energies, effect, count))
-  if flights > 0 { draft.apply(problem, move, effect, flights) }
-  flights > 0
 }
 
 // Doubles the count for as long as the cost doesn't rise. It also tries `most`, since levels are

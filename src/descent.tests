@@ -1,25 +1,14 @@
 import ./exposure { Exposure }
 import ./plan { Cap }
-import ./samples { calm, jet, town_and_village }
-import ./study { Allocation, HourlyRate, Runway, Strip, Study }
+import ./samples { jet, on_two_strips, town_and_village }
+import ./study { Allocation, Study }
 
 fn descended(study: Study, cap: Cap) -> Allocation {
   exposure = Exposure.of_neighborhoods(study)
   problem = Problem(study, exposure, cap)
   var draft = Draft(problem, study.today)
-  descend(problem, Objective(problem), edit draft)
+  descend(problem, edit draft)
   draft.allocation
-}
-
-// The sample, over ten hours, with a strip for each runway.
-fn on_two_strips(east_per_hour: HourlyRate, west_per_hour: HourlyRate) -> Study {
-  var study = Study { ..town_and_village(), periods: [calm(10)] }
-  study.strips = [east_per_hour, west_per_hour].map(rate => {
-    Strip { name: "strip", departures_per_hour: rate }
-  })
-
-  study.runways[1] = Runway { ..study.runways[1], strip: 1 }
-  study
 }
 
 test "flights leave the town until the village reaches its cap" {

@@ -1,7 +1,7 @@
 // An allocation that the search is working on, and the moves that change it. Every move keeps the
 // flight counts, the capacities and the tailwind limits. The cap is left to the caller.
 import ./exposure { Exposure }
-import ./flight { energy_of }
+import ./flight { decibels_of, energy_of }
 import ./plan { Cap, cap_db, strip_load }
 import ./study { Allocation, Study }
 
@@ -27,6 +27,30 @@ pub fn Problem.new(study: read Study, exposure: read Exposure, cap: Cap) -> Prob
   Problem { study, exposure, open_tracks, limits }
 }
 
+// Returns how many of a neighborhood's people would be annoyed by this energy. When its loudest
+// flights leave, rounding can take a running total below zero.
+fn Problem.annoyed(self, neighborhood: Size, energy: F64) -> F64 {
+  level = decibels_of(max(energy, F64.smallest_normal()))
+  F64(@study.neighborhoods[neighborhood].population) * @study.annoyance.share_at(level)
+}
+
+// Returns the burden after `flights` flights have had the effect.
+pub fn Problem.burden_after(self, energies: [F64], effect: [F64], flights: Int) -> F64 {
+  var people = 0.0
+  for i, energy in energies { people += @annoyed(i, energy + F64(flights) * effect[i]) }
+  people
+}
+
+// Returns what a unit of energy adds to the burden in each neighborhood, on average over `span_db`
+// either side of its level. A wide span can see a step in the annoyance curve from a distance.
+pub fn Problem.gradient(self, energies: [F64], span_db: F64) -> List<F64> {
+  factor = energy_of(span_db)
+  List.filled_by(energies.size, i => {
+    (low, high) = (energies[i] / factor, energies[i] * factor)
+    if high > low { (@annoyed(i, high) - @annoyed(i, low)) / (high - low) } else { 0.0 }
+  })
+}
+
 // Takes flights of one type from one track to another.
 pub data Shift { aircraft: Size, from: Size, to: Size }
 
@@ -34,8 +58,8 @@ pub fn Shift.undoes(self, other: Shift) -> Bool {
   @aircraft == other.aircraft and @from == other.to and @to == other.from
 }
 
-// Shifts that are made together in one period, each with the same number of flights. A second shift
-// makes room for the first on a full strip.
+// Shifts that are made together in one period, each with the same number of flights. Each later
+// shift makes room on a full strip for the one before.
 pub data Move { period: Size, shifts: List<Shift> }
 
 pub type Draft {

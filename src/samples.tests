@@ -4,7 +4,7 @@ import ./annoyance { Annoyance }
 import ./curve { Curve, Knot }
 import ./flight { Point }
 import ./reading { Files }
-import ./study { Hours, Neighborhood, Period, Runway, Strip, Study, Track }
+import ./study { HourlyRate, Hours, Neighborhood, Period, Runway, Strip, Study, Track }
 
 pub fn curve_through(pairs: [(F64, F64)]) -> Curve {
   Curve.through(pairs.map(((x, y)) => Knot { x, y })) else panic("a sample's knots are in order")
@@ -59,6 +59,17 @@ pub fn town_and_village() -> Study {
     annoyance: Annoyance { percent_by_level: curve_through([(0.0, 0.0), (100.0, 100.0)]) },
     today: [[[90, 10]]],
   }
+}
+
+// `town_and_village` over ten hours, with a strip for each runway.
+pub fn on_two_strips(east_per_hour: HourlyRate, west_per_hour: HourlyRate) -> Study {
+  var study = Study { ..town_and_village(), periods: [calm(10)] }
+  study.strips = [east_per_hour, west_per_hour].map(rate => {
+    Strip { name: "strip", departures_per_hour: rate }
+  })
+
+  study.runways[1] = Runway { ..study.runways[1], strip: 1 }
+  study
 }
 
 // Nearly the study of `town_and_village`, as files, and with the places 20 km from the runway.

@@ -3,7 +3,6 @@ import ./descent { descend }
 import ./draft { Draft, Problem }
 import ./exposure { Exposure }
 import ./flight { decibels_of }
-import ./objective { Objective }
 import ./plan { Cap, Plan, approve }
 import ./sheet { Mistake }
 import ./study { Allocation, Study }
@@ -37,6 +36,6 @@ fn check_footprints(study: Study, exposure: Exposure) {
 
 fn propose(problem: Problem) -> Allocation {
   var draft = Draft(problem, problem.study.today)
-  descend(problem, Objective(problem), edit draft)
+  descend(problem, edit draft)
   draft.allocation
 }

@@ -1,0 +1,130 @@
+// One pass over a draft, which offers a guide every way to shift a group of flights.
+import math
+import ./draft { Draft, Move, Problem, Shift }
+
+// Decides which moves are made.
+pub trait Guide {
+  // Returns what a little more energy would cost in each neighborhood, per unit.
+  gradient(self, problem: Problem, draft: Draft) -> List<F64>
+
+  // `price` is the gradient's estimate of what a move costs, and is negative for a gain.
+  is_worth_trying(self, price: F64) -> Bool
+
+  // Returns how many flights, from 0 to `most`, should have this effect.
+  flights_to_move(self, problem: Problem, draft: Draft, effect: [F64], most: Int) -> Int
+}
+
+// What one more flight would cost, by aircraft type and track, before its period's weight.
+pub type Prices = List<List<F64>>
+
+// Returns whether any flights moved.
+pub fn sweep<G: Guide>(problem: Problem, guide: G, edit draft: Draft) -> Bool {
+  draft.recount(problem)
+  fleet_size = problem.study.fleet.size
+  var gradient = guide.gradient(problem, draft), has_moved = false
+  for period, open_tracks in problem.open_tracks {
+    var prices = List.filled_by(fleet_size, aircraft => track_prices(problem, gradient, aircraft))
+    for aircraft in 0..fleet_size {
+      for from in open_tracks {
+        if draft.allocation[period][aircraft][from] == 0 { continue }
+        prices[aircraft] = track_prices(problem, gradient, aircraft)
+        var is_stale = false
+        for to in open_tracks.sorted_by(track => prices[aircraft][track]) {
+          shift = Shift { aircraft, from, to }
+          if to != from and offer(problem, guide, prices, period, shift, edit draft) {
+            is_stale = true
+          }
+        }
+
+        if is_stale {
+          (gradient, has_moved) = (guide.gradient(problem, draft), true)
+        }
+      }
+    }
+  }
+
+  has_moved
+}
+
+fn track_prices(problem: Problem, gradient: [F64], aircraft: Size) -> List<F64> {
+  List.filled_by(
+    problem.study.tracks.size,
+    track => math.dot(gradient, problem.exposure.footprint(aircraft, track)),
+  )
+}
+
+fn price_of(move: Move, prices: Prices) -> F64 {
+  move.shifts.sum(shift => prices[shift.aircraft][shift.to] - prices[shift.aircraft][shift.from])
+}
+
+const max_offers = 8
+
+// Makes as much of the shift as the guide wants, and returns whether that's any. If a strip fills
+// up or a group runs out, the rest is offered again with another way to make room.
+fn offer<G: Guide>(
+  problem: Problem,
+  guide: G,
+  prices: Prices,
+  period: Size,
+  shift: Shift,
+  edit draft: Draft,
+) -> Bool {
+  var has_moved = false
+  for _ in 0..max_offers {
+    if draft.allocation[period][shift.aircraft][shift.from] == 0 { break }
+    move = with_room(problem, draft, prices, Move { period, shifts: [shift] }) else break
+    if not guide.is_worth_trying(price_of(move, prices)) { break }
+    (effect, most) = (problem.effect_of(move), draft.most_flights(problem, move))
+    flights = guide.flights_to_move(problem, draft, effect, most)
+    if flights == 0 { break }
+    draft.apply(problem, move, effect, flights)
+    has_moved = true
+    if flights < most { break }
+  }
+
+  has_moved
+}
+
+const max_shifts = 3
+
+// If the move's last shift lands on a full strip, adds the cheapest shifts that make room there.
+fn with_room(problem: Problem, draft: Draft, prices: Prices, take move: Move) -> Move? {
+  vacated = problem.study.strip_of(move.shifts[0].from)
+  wanted = problem.study.strip_of(move.shifts[move.shifts.size - 1].to)
+  if wanted == vacated or draft.room[move.period][wanted] > 0 { return move }
+  if move.shifts.size == max_shifts { return none }
+  cheapest_exits(problem, draft, prices, move, wanted)
+    .filter_map(exit => {
+      var longer = copy move
+      longer.shifts.push(exit)
+      with_room(problem, draft, prices, longer)
+    })
+    .min_by(longer => price_of(longer, prices))
+}
+
+// Returns the cheapest shift from this strip to each other that the move hasn't landed on.
+fn cheapest_exits(
+  problem: Problem,
+  draft: Draft,
+  prices: Prices,
+  move: Move,
+  strip: Size,
+) -> List<Shift> {
+  study = problem.study
+  var exits: List<(F64, Shift)?> = List.filled(study.strips.size, none)
+  for aircraft, by_track in draft.allocation[move.period] {
+    for from, flights in by_track {
+      if flights == 0 or study.strip_of(from) != strip { continue }
+      for to in problem.open_tracks[move.period] {
+        price = prices[aircraft][to] - prices[aircraft][from]
+        edit exit = exits[study.strip_of(to)]
+        if exit is some((lowest, _)) and lowest <= price { continue }
+        shift = Shift { aircraft, from, to }
+        if not shift.undoes(move.shifts[0]) { exit = (price, shift) }
+      }
+    }
+  }
+
+  for shift in move.shifts { exits[study.strip_of(shift.to)] = none }
+  exits.filter_map(exit => (try exit).1)
+}
