@@ -2,8 +2,8 @@
 import ./draft { Draft, Problem }
 import ./sweep { Guide, sweep }
 
-// A gain of less than this part of the cost may be only rounding.
-const least_gain = 1e-12
+// A smaller gain than this may be only rounding.
+pub fn is_better(burden: F64, other: F64) -> Bool { burden < other * (1.0 - 1e-12) }
 
 // A descent nearly always settles well before this. It stops a long crawl between two caps.
 const max_sweeps = 30
@@ -45,5 +45,5 @@ fn best_count(most: Int, cost_of: fn(Int) -> F64) -> Int {
 
   cost_of_most = cost_of(most)
   if cost_of_most < lowest { (best, lowest) = (most, cost_of_most) }
-  if lowest < start * (1.0 - least_gain) { best } else { 0 }
+  if is_better(lowest, start) { best } else { 0 }
 }

@@ -34,6 +34,8 @@ fn Problem.annoyed(self, neighborhood: Size, energy: F64) -> F64 {
   F64(@study.neighborhoods[neighborhood].population) * @study.annoyance.share_at(level)
 }
 
+pub fn Problem.burden(self, energies: [F64]) -> F64 { @burden_after(energies, energies, 0) }
+
 // Returns the burden after `flights` flights have had the effect.
 pub fn Problem.burden_after(self, energies: [F64], effect: [F64], flights: Int) -> F64 {
   var people = 0.0
@@ -81,6 +83,10 @@ pub fn Draft.new(problem: Problem, take allocation: Allocation) -> Draft {
 // Drops the rounding errors that moves have left in the energies.
 pub fn Draft.recount(edit self, problem: Problem) {
   @energies = problem.exposure.energies(@allocation)
+}
+
+pub fn Draft.keeps_cap(self, problem: Problem) -> Bool {
+  every i, energy in @energies { energy <= problem.limits[i] }
 }
 
 // Returns how many flights the move can take, given the flights that there are and the strips'

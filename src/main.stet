@@ -1,4 +1,4 @@
-// share-noise STUDY --cap DB
+// share-noise STUDY --cap DB [--tries N]
 //
 // Reads a study's files, finds a plan, and prints it. Only this module touches the outside world.
 import cli
@@ -7,16 +7,17 @@ import system
 import ./plan { Cap }
 import ./reading { Files, read_study }
 import ./report { report }
-import ./search { share_out }
+import ./search { Tries, share_out, usual_tries }
 import ./sheet { Mistake }
 
 // Shares an airport's departures among its runways and tracks, so that fewer people are annoyed.
 data Options {
   study: cli.File,  // the folder of CSV files that README.md describes
   cap: Cap,         // the most that any neighborhood's level may rise
+  tries: Tries?,    // how many times to search; 4 to 64 by default, by the study's size
 }
 
-Options is cli.Cli { study as "STUDY", cap as "--cap DB" }
+Options is cli.Cli { study as "STUDY", cap as "--cap DB", tries as "--tries N" }
 
 fn read_files(folder: Path) -> Files {
   Files {
@@ -33,7 +34,7 @@ fn read_files(folder: Path) -> Files {
 
 fn run(options: Options) -> Text {
   study = read_study(read_files(options.study.path()))
-  report(share_out(study, options.cap))
+  report(share_out(study, options.cap, options.tries else usual_tries(study)))
 }
 
 // Prints the message on standard error, with any control characters escaped, and returns the code.

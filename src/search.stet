@@ -1,19 +1,24 @@
 // Finds the plan for a study.
-import ./descent { descend }
+import parallel
+import random
+import ./descent { descend, is_better }
 import ./draft { Draft, Problem }
 import ./exposure { Exposure }
 import ./flight { decibels_of }
 import ./plan { Cap, Plan, approve }
 import ./sheet { Mistake }
 import ./study { Allocation, Study }
+import ./tolls { relax }
+
+pub type Tries = Int where 1 <= it <= 1_000_000
 
 // Today's traffic has to keep the runways' limits, as `read_study` ensures.
-pub fn share_out(study: read Study, cap: Cap) -> Plan {
+pub fn share_out(study: read Study, cap: Cap, tries: Tries) -> Plan {
   claim if succeeds { identical(result.study, study) and result.cap == cap }
 
   exposure = Exposure.of_neighborhoods(study)
   check_footprints(study, exposure)
-  allocation = propose(Problem(study, exposure, cap))
+  allocation = propose(Problem(study, exposure, cap), tries)
   approve(study, exposure, cap, allocation) catch breach {
     panic("the search broke a rule: {breach}")
   }
@@ -34,8 +39,43 @@ fn check_footprints(study: Study, exposure: Exposure) {
   }
 }
 
-fn propose(problem: Problem) -> Allocation {
-  var draft = Draft(problem, problem.study.today)
+// The burden has many local minima, so the search is tried again and again, in batches that run
+// side by side. Each batch starts from the best draft so far. Its size is fixed, and each try has
+// its own seed, so the answer is the same on any machine.
+fn propose(problem: Problem, tries: Tries) -> Allocation {
+  var best = Draft(problem, problem.study.today)
+  for first in 0..tries by batch_size {
+    drafts =
+      parallel.filled_by(min(batch_size, tries - first), i => try_from(problem, best, first + i))
+    for draft in take drafts {
+      if is_better(problem.burden(draft.energies), problem.burden(best.energies)) { best = draft }
+    }
+  }
+
+  best.allocation
+}
+
+const batch_size = 4
+
+// The first try follows the true gradient. The others begin with distorted prices, which lead them
+// to other minima.
+fn try_from(problem: Problem, start: Draft, number: Int) -> Draft {
+  var rng = random.stream(1, number)
+  span_db = if number == 0 { 1.0 } else { 0.5 + 9.5 * rng.float() }
+  distortion = if number == 0 { 0.0 } else { 4.0 * rng.float() }
+  var prices = problem.gradient(start.energies, span_db)
+  for edit price in prices { price *= (distortion * (2.0 * rng.float() - 1.0)).exp() }
+
+  var draft = relax(problem, start, prices, span_db)
   descend(problem, edit draft)
-  draft.allocation
+  draft.recount(problem)
+  draft
+}
+
+// Returns as many tries as take several seconds, from one batch for a large study to 16 for a
+// small.
+pub fn usual_tries(study: Study) -> Tries {
+  size = F64(study.periods.size) * F64(study.fleet.size) * F64(study.tracks.size)
+    * F64(study.neighborhoods.size)
+  batch_size * (4e6 / size).to_int_clamped(1, 16)
 }
