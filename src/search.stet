@@ -2,7 +2,7 @@
 import parallel
 import random
 import ./descent { descend, is_better }
-import ./draft { Draft, Problem }
+import ./draft { Draft, Move, Problem, Shift }
 import ./exposure { Exposure }
 import ./flight { decibels_of }
 import ./plan { Cap, Plan, approve }
@@ -57,19 +57,44 @@ fn propose(problem: Problem, tries: Tries) -> Allocation {
 
 const batch_size = 4
 
-// The first try follows the true gradient. The others begin with distorted prices, which lead them
-// to other minima.
-fn try_from(problem: Problem, start: Draft, number: Int) -> Draft {
-  var rng = random.stream(1, number)
+// The first try follows the true gradient. The others begin with distorted prices, and every second
+// one with scattered flights too, which leads them to other minima.
+fn try_from(problem: Problem, best: Draft, number: Int) -> Draft {
+  var rng = random.stream(1, number), start = copy best
+  if number % 2 == 1 { scatter(problem, edit start, edit rng) }
   span_db = if number == 0 { 1.0 } else { 0.5 + 9.5 * rng.float() }
   distortion = if number == 0 { 0.0 } else { 4.0 * rng.float() }
   var prices = problem.gradient(start.energies, span_db)
   for edit price in prices { price *= (distortion * (2.0 * rng.float() - 1.0)).exp() }
 
-  var draft = relax(problem, start, prices, span_db)
+  // The tolls often undo a scattering, so some tries go without them if they can.
+  skips_tolls = number % 4 == 3 and start.keeps_cap(problem)
+  var draft = if skips_tolls { start } else { relax(problem, start, prices, span_db) else best }
   descend(problem, edit draft)
   draft.recount(problem)
   draft
+}
+
+// Sends groups of flights to random tracks, whatever the cap. Half the time, flights of a random
+// type come back the other way, since a full strip has no room otherwise.
+fn scatter(problem: Problem, edit draft: Draft, edit rng: random.Rng) {
+  fleet_size = problem.study.fleet.size
+  for period, open_tracks in problem.open_tracks {
+    for aircraft in 0..fleet_size {
+      for from in open_tracks {
+        to = open_tracks[rng.below(open_tracks.size)]
+        if to == from or draft.allocation[period][aircraft][from] == 0 { continue }
+        var move = Move { period, shifts: [Shift { aircraft, from, to }] }
+        if rng.chance(0.5) {
+          move.shifts.push(Shift { aircraft: rng.below(fleet_size), from: to, to: from })
+        }
+
+        draft.apply(problem, move, problem.effect_of(move), draft.most_flights(problem, move))
+      }
+    }
+  }
+
+  draft.recount(problem)
 }
 
 // Returns as many tries as take several seconds, from one batch for a large study to 16 for a

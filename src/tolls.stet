@@ -10,7 +10,7 @@ import ./sweep { Guide, sweep }
 
 // These were tuned against a linear-programming solution of made-up airports.
 const settling_rounds = 150
-const first_stiffness = 0.2  // as a part of the burden
+const first_stiffness = 0.2  // as a part of the burden with everyone at the cap
 const stiffening = 1.025
 const price_following = 0.05
 
@@ -20,12 +20,13 @@ const first_margin = 1e-6
 const margin_growth = 1.25
 const late_stiffening = 1.1
 
-// Returns the best draft within the cap that it passes, which may be `start`. The search begins
-// with these prices, and with gradients over this span, which shrinks to almost nothing.
-pub fn relax(problem: Problem, start: Draft, take prices: List<F64>, span_db: F64) -> Draft {
-  var draft = copy start, best = start, lowest = problem.burden(start.energies)
-  if lowest == 0.0 { return best }
-  var tolls = Tolls(problem, prices, first_stiffness * lowest)
+// Returns the best draft within the cap that it passes, if it passes any. The search begins with
+// these prices, and with gradients over this span, which shrinks to almost nothing.
+pub fn relax(problem: Problem, take draft: Draft, prices: [F64], span_db: F64) -> Draft? {
+  scale = problem.burden(problem.limits)
+  if scale == 0.0 { return none }
+  var best: Draft? = none, lowest = F64.infinity()
+  var tolls = Tolls(problem, prices, first_stiffness * scale)
   for round in 0..settling_rounds + tightening_rounds {
     _ = sweep(problem, tolls, edit draft)
     draft.recount(problem)

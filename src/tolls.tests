@@ -9,7 +9,9 @@ fn relaxed(study: Study, cap: Cap, span_db: F64 = 0.1) -> Allocation {
   exposure = Exposure.of_neighborhoods(study)
   problem = Problem(study, exposure, cap)
   today = Draft(problem, study.today)
-  relax(problem, today, problem.gradient(today.energies, span_db), span_db).allocation
+  prices = problem.gradient(today.energies, span_db)
+  draft = relax(problem, today, prices, span_db) else panic("no draft was within the cap")
+  draft.allocation
 }
 
 test "the tolls settle on the cap" {

@@ -1,0 +1,217 @@
+// Runs the whole search on small random airports, and judges it by a model that's written from the
+// spec. The model shares only the sound of a single flight with the program.
+import ./annoyance { Annoyance }
+import ./flight { Flight, Point }
+import ./samples { curve_through, jet }
+import ./study { Amount, Neighborhood, Period, Runway, Strip, Track }
+
+// Each runway has one track. The first two share a strip, and today's traffic fills or nearly fills
+// each strip in the first period.
+fn random_study(seed: Int, period_count: Size, most_flights: Int) -> Study {
+  var rng = random.new(seed)
+  start = Point { x: 0.0, y: 0.0 }
+  headings = [90.0, 270.0, 0.0, 135.0]
+  runways = List.filled_by(4, i => {
+    Runway {
+      name: "r",
+      strip: max(i - 1, 0),
+      start,
+      heading_deg: headings[i],
+      max_tailwind_kt: 5.0,
+    }
+  })
+
+  tracks = List.filled_by(4, i => {
+    ahead = Point {
+      x: 3e3 * headings[i].to_radians().sin(),
+      y: 3e3 * headings[i].to_radians().cos(),
+    }
+
+    Track { name: "t", runway: i, route: [start, ahead, random_place(edit rng)] }
+  })
+
+  fleet = List.filled_by(2, _ => {
+    thrust = 50.0 + 50.0 * rng.float()
+    jet([
+      (0.0, 0.0, 0.0, thrust),
+      (2e3, 0.0, 160.0, thrust),
+      (2e4, 1e3 + 2e3 * rng.float(), 200.0, 50.0),
+    ])
+  })
+
+  periods = List.filled_by(period_count, i => {
+    Period {
+      name: "p",
+      hours: 1,
+      wind_from_deg: 360.0 * rng.float(),
+      wind_kt: 9.0 * rng.float(),
+      penalty_db: 5.0 * F64(i),
+    }
+  })
+
+  neighborhoods = List.filled_by(5, _ => {
+    Neighborhood {
+      name: "n",
+      place: random_place(edit rng),
+      population: rng.below(4) * rng.below(3000),
+    }
+  })
+
+  var today = List.filled(period_count, List.filled(2, List.filled(4, 0))), busiest = [0, 0, 0]
+  for at, period in periods {
+    open = [0, 1, 2, 3].filter(track => has_fair_wind(runways[track], period))
+    var loads = [0, 0, 0]
+    for aircraft in 0..2 {
+      for _ in 0..1 + rng.below(most_flights) {
+        track = open[rng.below(open.size)]
+        today[at][aircraft][track] += 1
+        loads[runways[track].strip] += 1
+      }
+    }
+
+    for strip in 0..3 { busiest[strip] = max(busiest[strip], loads[strip]) }
+  }
+
+  strips = busiest.map(load => {
+    Strip { name: "s", departures_per_hour: Amount.units((load + rng.below(3)) * 10_000) }
+  })
+
+  annoyance = Annoyance {
+    percent_by_level: curve_through([(30.0, 0.0), (45.0, 9.0), (65.0, 49.0)]),
+  }
+
+  Study { strips, runways, tracks, fleet, periods, neighborhoods, annoyance, today }
+}
+
+fn random_place(edit rng: random.Rng) -> Point {
+  Point { x: 16e3 * rng.float() - 8e3, y: 16e3 * rng.float() - 8e3 }
+}
+
+// Projects the air's velocity on the runway's direction.
+fn has_fair_wind(runway: Runway, period: Period) -> Bool {
+  (toward, heading) = ((period.wind_from_deg + 180.0).to_radians(), runway.heading_deg.to_radians())
+  period.wind_kt * (toward.sin() * heading.sin() + toward.cos() * heading.cos()) <= 5.0
+}
+
+type Model { study: read Study, sounds: List<List<List<F64>>> }
+
+fn Model.new(study: read Study) -> Model {
+  sounds = study.fleet.map(aircraft => study.tracks.map(track => {
+    study.neighborhoods.map(home => Flight(aircraft, track.route).energy_at(home.place))
+  }))
+
+  Model { study, sounds }
+}
+
+// Each period is one hour long.
+fn Model.levels(self, allocation: Allocation) -> List<F64> {
+  List.filled_by(5, home => {
+    var total = 0.0
+    for at, period in @study.periods {
+      penalty = 10.0.pow(period.penalty_db / 10.0)
+      for aircraft in 0..2 {
+        for track in 0..4 {
+          total += F64(allocation[at][aircraft][track]) * penalty * @sounds[aircraft][track][home]
+        }
+      }
+    }
+
+    10.0 * (total / (3600.0 * F64(@study.periods.size))).log10()
+  })
+}
+
+fn Model.annoyed(self, allocation: Allocation) -> F64 {
+  var people = 0.0
+  for home, level in @levels(allocation) {
+    percent = if level < 45.0 {
+      max(0.6 * (level - 30.0), 0.0)
+    } else {
+      min(2.0 * level - 81.0, 100.0)
+    }
+
+    people += F64(@study.neighborhoods[home].population) * percent / 100.0
+  }
+
+  people
+}
+
+fn Model.allows(self, allocation: Allocation, cap_db: F64) -> Bool {
+  for at, period in @study.periods {
+    var loads = [0, 0, 0]
+    for aircraft, by_track in allocation[at] {
+      if by_track.sum() != @study.today[at][aircraft].sum() { return false }
+      for track, flights in by_track {
+        runway = @study.runways[track]
+        if flights < 0 or flights > 0 and not has_fair_wind(runway, period) { return false }
+        loads[runway.strip] += flights
+      }
+    }
+
+    for i, strip in @study.strips {
+      if loads[i] > strip.departures_per_hour.to_int(:down) { return false }
+    }
+  }
+
+  (before, after) = (@levels(@study.today), @levels(allocation))
+  every home in 0..5 { after[home] <= before[home] + cap_db + 1e-9 }
+}
+
+table SampleCap | cap: Cap | db: F64 {
+  zero          | 0        | 0.0
+  small         | 0.5      | 0.5
+  wide          | 3        | 3.0
+  loose         | 40       | 40.0
+}
+
+test "a plan keeps every rule, and moving one more flight wouldn't help" (
+  seed: Int,
+  limit: SampleCap,
+) {
+  set_time_limit(120s)
+  study = random_study(seed, 2, 40)
+  model = Model(study)
+  plan = share_out(study, limit.cap, 2)
+  annoyed = model.annoyed(plan.allocation)
+  expect model.allows(plan.allocation, limit.db)
+  expect annoyed <= model.annoyed(study.today)
+  for home, level in model.levels(plan.allocation) { expect plan.after[home].is_near(level, 1e-9) }
+  for home, level in model.levels(study.today) { expect plan.before[home].is_near(level, 1e-9) }
+
+  for choice in 0..64 {
+    var nearby = copy plan.allocation
+    nearby[choice / 32][choice / 16 % 2][choice / 4 % 4] -= 1
+    nearby[choice / 32][choice / 16 % 2][choice % 4] += 1
+    if model.allows(nearby, limit.db) { expect model.annoyed(nearby) >= annoyed - 1e-6 }
+  }
+}
+
+// Returns every way to put this many flights on four tracks.
+fn splits(flights: Int) -> List<List<Int>> {
+  var all = List<List<Int>>()
+  for a in 0..=flights {
+    for b in 0..=flights - a {
+      for c in 0..=flights - a - b { all.push([a, b, c, flights - a - b - c]) }
+    }
+  }
+
+  all
+}
+
+test "on tiny airports, the search finds the best of all allocations" {
+  set_time_limit(120s)
+  for seed in 0..200 {
+    limit = SampleCap.all[seed % 4]
+    study = random_study(seed, 1, 5)
+    model = Model(study)
+    var lowest = F64.infinity()
+    for first in splits(study.today[0][0].sum()) {
+      for second in splits(study.today[0][1].sum()) {
+        allocation: Allocation = [[first, second]]
+        if model.allows(allocation, limit.db) { lowest = min(lowest, model.annoyed(allocation)) }
+      }
+    }
+
+    found = model.annoyed(share_out(study, limit.cap, usual_tries(study)).allocation)
+    expect found.is_near(lowest, 1e-6)
+  }
+}
