@@ -1,5 +1,5 @@
 // Improves a draft one move at a time, without ever going over the cap.
-import ./draft { Draft, Problem }
+import ./draft { Draft, Move, Problem, Shift }
 import ./sweep { Guide, sweep }
 
 // A smaller gain than this may be only rounding.
@@ -46,4 +46,41 @@ fn best_count(most: Int, cost_of: fn(Int) -> F64) -> Int {
   cost_of_most = cost_of(most)
   if cost_of_most < lowest { (best, lowest) = (most, cost_of_most) }
   if is_better(lowest, start) { best } else { 0 }
+}
+
+// Returns flights to today's tracks wherever that annoys nobody more. Where the annoyance curve is
+// flat, a search can move them to no purpose, and some neighborhood would lose for nothing.
+pub fn put_back(problem: Problem, edit draft: Draft) {
+  for period, open_tracks in problem.open_tracks {
+    for aircraft, today in problem.study.today[period] {
+      for from in open_tracks {
+        for to in open_tracks {
+          flights = draft.allocation[period][aircraft]
+          misplaced = min(flights[from] - today[from], today[to] - flights[to])
+          if misplaced <= 0 { continue }
+          move = Move { period, shifts: [Shift { aircraft, from, to }] }
+          move_if_free(problem, edit draft, move, misplaced)
+        }
+      }
+    }
+  }
+}
+
+// Makes the move with up to `most` flights, as far as it doesn't add to the burden.
+fn move_if_free(problem: Problem, edit draft: Draft, move: Move, most: Int) {
+  effect = problem.effect_of(move)
+  allowed = draft.most_within_cap(problem, effect, min(most, draft.most_flights(problem, move)))
+  burden = problem.burden(draft.energies)
+  var free = 0, too_many = allowed + 1, count = allowed
+  while count > free {
+    if problem.burden_after(draft.energies, effect, count) <= burden {
+      free = count
+    } else {
+      too_many = count
+    }
+
+    count = (free + too_many) / 2
+  }
+
+  draft.apply(problem, move, effect, free)
 }

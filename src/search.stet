@@ -1,7 +1,7 @@
 // Finds the plan for a study.
 import parallel
 import random
-import ./descent { descend, is_better }
+import ./descent { descend, is_better, put_back }
 import ./draft { Draft, Move, Problem, Shift }
 import ./exposure { Exposure }
 import ./flight { decibels_of }
@@ -43,7 +43,8 @@ fn check_footprints(study: Study, exposure: Exposure) {
 // side by side. Each batch starts from the best draft so far. Its size is fixed, and each try has
 // its own seed, so the answer is the same on any machine.
 fn propose(problem: Problem, tries: Tries) -> Allocation {
-  var best = Draft(problem, problem.study.today)
+  today = Draft(problem, problem.study.today)
+  var best = copy today
   for first in 0..tries by batch_size {
     drafts =
       parallel.filled_by(min(batch_size, tries - first), i => try_from(problem, best, first + i))
@@ -52,7 +53,11 @@ fn propose(problem: Problem, tries: Tries) -> Allocation {
     }
   }
 
-  best.allocation
+  put_back(problem, edit best)
+  descend(problem, edit best)
+  best.recount(problem)
+  is_kinder = is_better(problem.burden(best.energies), problem.burden(today.energies))
+  if is_kinder { best.allocation } else { today.allocation }
 }
 
 const batch_size = 4

@@ -2,7 +2,7 @@
 // spec. The model shares only the sound of a single flight with the program.
 import ./annoyance { Annoyance }
 import ./flight { Flight, Point }
-import ./samples { curve_through, jet }
+import ./samples { curve_through, jet, town_and_village }
 import ./study { Amount, Neighborhood, Period, Runway, Strip, Track }
 
 // Each runway has one track. The first two share a strip, and today's traffic fills or nearly fills
@@ -214,4 +214,28 @@ test "on tiny airports, the search finds the best of all allocations" {
     found = model.annoyed(share_out(study, limit.cap, usual_tries(study)).allocation)
     expect found.is_near(lowest, 1e-6)
   }
+}
+
+test "no more flights are moved than it takes to get below a step in the curve" {
+  // The town is at 45.18 dB, and is below the step with 68 flights. The village always is.
+  var study = town_and_village()
+  study.annoyance.percent_by_level = curve_through([(44.0, 0.0), (44.01, 100.0)])
+  expect share_out(study, 7, 8).allocation == [[[68, 32]]]
+}
+
+test "nothing is moved if nobody is annoyed, or nobody lives there" {
+  var study = town_and_village()
+  if each(true, false) {
+    study.annoyance.percent_by_level = curve_through([(60.0, 0.0), (70.0, 10.0)])
+  } else {
+    for edit neighborhood in study.neighborhoods { neighborhood.population = 0 }
+  }
+
+  expect share_out(study, 100, 8).allocation == study.today
+}
+
+test "a place where nobody lives has a cap too" {
+  var study = town_and_village()
+  study.neighborhoods[1].population = 0
+  expect share_out(study, 3, 8).allocation == [[[81, 19]]]
 }
