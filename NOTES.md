@@ -22,3 +22,4 @@
 - A track's first leg has to be within 20° of its runway's heading, so that it can't be judged by the wrong runway's tailwind. A point within 1 m of the one before is dropped.
 - A repeated name or traffic row is refused, and so are a study with no flights and an annoyance curve that falls.
 - A moved flight is put back on today's track if that, by itself, keeps the limits and annoys nobody more. If nothing kinder is found, the proposal is today's traffic.
+- The maps cover every neighborhood and runway, and are blank below 40 dB. The 26 most populous neighborhoods that have a cell to themselves get a letter.

@@ -4,6 +4,7 @@
 import cli
 import io
 import system
+import ./maps { maps }
 import ./plan { Cap }
 import ./reading { Files, read_study }
 import ./report { report }
@@ -34,7 +35,8 @@ fn read_files(folder: Path) -> Files {
 
 fn run(options: Options) -> Text {
   study = read_study(read_files(options.study.path()))
-  report(share_out(study, options.cap, options.tries else usual_tries(study)))
+  plan = share_out(study, options.cap, options.tries else usual_tries(study))
+  "{report(plan)}\n{maps(plan)}"
 }
 
 // Prints the message on standard error, with any control characters escaped, and returns the code.
