@@ -73,3 +73,53 @@ test "a reader that goes away ends the tool with 141" with scenarios {
     expect process.wait_for_exit(1m) == 141
   })
 }
+
+table OddCell | text: Str {
+  blank       | ""
+  zero        | "0"
+  negative    | "-1"
+  tiny        | "1e-300"
+  fraction    | "0.0001"
+  one         | "1"
+  full_turn   | "360"
+  thousand    | "1000"
+  million     | "1000000"
+  far         | "-100000000"
+  billion     | "1000000000"
+  huge        | "1e308"
+  infinite    | "inf"
+  quote       | "\""
+}
+
+// Replaces a cell below the header. The row and the column wrap round.
+fn replace_cell(edit text: Text, row: Int, column: Int, cell: Str) {
+  var rows = text.lines().map(line => line.split(',').map(each => Text(each)))
+  edit cells = rows[1 + row % (rows.size - 1)]
+  cells[column % cells.size] = cell
+  text = rows.map(each => each.join(",")).join("\n")
+}
+
+type FileName = runways | tracks | profiles | noise | neighborhoods | periods | traffic | annoyance
+data Damage { file: FileName, row: u8, column: u8, cell: OddCell }
+
+test "odd cells give a plan or a mistake, and never a panic" (first: Damage, second: Damage?) {
+  var files = town_and_village_files()
+  for damage in [first, second else first] {
+    (row, column, cell) = (damage.row, damage.column, damage.cell.text)
+    match damage.file {
+      :runways => replace_cell(edit files.runways, row, column, cell)
+      :tracks => replace_cell(edit files.tracks, row, column, cell)
+      :profiles => replace_cell(edit files.profiles, row, column, cell)
+      :noise => replace_cell(edit files.noise, row, column, cell)
+      :neighborhoods => replace_cell(edit files.neighborhoods, row, column, cell)
+      :periods => replace_cell(edit files.periods, row, column, cell)
+      :traffic => replace_cell(edit files.traffic, row, column, cell)
+      :annoyance => replace_cell(edit files.annoyance, row, column, cell)
+    }
+  }
+
+  study = read_study(files) catch _ { return }
+  plan = share_out(study, 3, 4) catch _ { return }
+  output = report(plan) + maps(plan)
+  expect not output.contains("NaN") and plan.after.all(level => level.is_finite())
+}
