@@ -108,7 +108,9 @@ fn neighborhood_tables(plan: Plan) -> Text {
         .filter(((_, change)) => outcome_of(change) == outcome)
         .map(((i, _)) => neighborhood_row(plan, i))
       if rows.is_empty() { return none }
-      heading: List<Text> = ["Name", "People", "Today dB", "Proposed dB", "Change dB", "Annoyed"]
+      heading: List<Text> = [
+        "Name", "People", "Today dB", "Proposed dB", "Change dB", "Annoyed +/-",
+      ]
       section(outcome.title, [:left, :right, :right, :right, :right, :right], [heading] + rows)
     })
     .join("\n")

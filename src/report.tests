@@ -30,16 +30,16 @@ test "the whole report" {
     calm    09/27    100       100       240
 
     == Neighborhoods that gain ==
-    Name  People  Today dB  Proposed dB  Change dB  Annoyed
-    Town  10,000     45.18        44.67      -0.51    -51.2
+    Name  People  Today dB  Proposed dB  Change dB  Annoyed +/-
+    Town  10,000     45.18        44.67      -0.51        -51.2
 
     == Neighborhoods that lose ==
-    Name     People  Today dB  Proposed dB  Change dB  Annoyed
-    Village     100     35.63        38.65      +3.01     +3.0
+    Name     People  Today dB  Proposed dB  Change dB  Annoyed +/-
+    Village     100     35.63        38.65      +3.01         +3.0
 
     == Neighborhoods with no change ==
-    Name  People  Today dB  Proposed dB  Change dB  Annoyed
-    Farm       4     42.62        42.62       0.00      0.0
+    Name  People  Today dB  Proposed dB  Change dB  Annoyed +/-
+    Farm       4     42.62        42.62       0.00          0.0
 
     """
 }
