@@ -5,11 +5,11 @@ The optional arguments are the numbers of periods, aircraft types, tracks and ne
 """
 import csv
 import math
-import os
 import random
-import subprocess
 import sys
 from collections import Counter
+
+from audit import audit
 
 PERIODS, TYPES, TRACKS, PLACES = map(int, sys.argv[1:] or [12, 12, 24, 400])
 HOURS, PER_HOUR, MAX_TAILWIND, CAP = 365, 20, 5, 1
@@ -69,7 +69,7 @@ def write_fleet():
 
 
 def write_traffic():
-    """Nearly fills the strips by day. Returns the flights by period, aircraft type and track."""
+    """Nearly fills the strips by day."""
     today = Counter()
     for period in range(PERIODS):
         tracks = [track for track in range(TRACKS) if is_open(period, track)]
@@ -81,40 +81,12 @@ def write_traffic():
             room[strip_of(track)] -= flights
             today[period, aircraft, track] += flights
     write("traffic", "period aircraft track flights", [[*key, n] for key, n in today.items()])
-    return today
-
-
-def totals(flights, key):
-    sums = Counter()
-    for (period, aircraft, track), count in flights.items():
-        sums[key(period, aircraft, track)] += count
-    return +sums
 
 
 write_airport()
 write_fleet()
-today = write_traffic()
-report = subprocess.check_output([os.environ["PROGRAM"], ".", "--cap", str(CAP)], encoding="utf-8")
-sections = {}
-for section in report.split("\n\n"):
-    title, *lines = section.replace(",", "").splitlines()
-    sections[title.strip("= ")] = [line.split() for line in lines]
-
-printed_today, proposed = Counter(), Counter()
-for period, aircraft, _, track, before, after in sections["Allocation"][1:]:
-    key = int(period), int(aircraft), int(track)
-    printed_today[key], proposed[key] = int(before), int(after)
-
-assert +printed_today == +today
-assert min(proposed.values()) >= 0
-assert totals(proposed, lambda p, a, t: (p, a)) == totals(today, lambda p, a, t: (p, a))
-assert max(totals(proposed, lambda p, a, t: (p, strip_of(t))).values()) <= HOURS * PER_HOUR
-assert all(is_open(period, track) for period, _, track in +proposed)
-
-places = [row for title, rows in sections.items() if "Neighborhoods" in title for row in rows[1:]]
-assert sorted(int(row[0]) for row in places) == list(range(PLACES))
-assert max(float(row[4]) for row in places) == CAP
-
-_, _, before, _, _, after, *_ = sections["Summary"][1]
-print(f"{before} people are annoyed today, and {after} as proposed")
-assert float(after) < 0.95 * float(before)
+write_traffic()
+before, after, largest_rise = audit(".", CAP)
+print(f"{before:.1f} people are annoyed today, and {after:.1f} as proposed")
+assert round(largest_rise, 2) == CAP
+assert after < 0.95 * before

@@ -1,0 +1,148 @@
+"""Runs the built program, $PROGRAM, and audits its report against the study's files.
+
+Only the proposed allocation is taken from the report. Every other figure is worked out again by
+model.py, and the rules in NOTES.md are judged on the model's figures.
+"""
+import os
+import re
+import subprocess
+from collections import Counter, namedtuple
+
+from model import Study, place_of
+
+# The program approximates a far segment to about a millionth of its energy, and the model doesn't.
+SLACK_DB = 1e-5
+
+Findings = namedtuple("Findings", "annoyed_today annoyed_as_proposed largest_rise")
+
+
+def number(text):
+    return float(text.replace(",", ""))
+
+
+def expect_equal(printed, expected, what):
+    assert printed == expected, f"{what}: expected {expected}, but got {printed}"
+
+
+def expect_rounded(text, exact, places, slack, what):
+    assert abs(number(text) - exact) <= 0.5 * 10 ** -places + slack, f"{what}: {text} isn't {exact}"
+
+
+def totals(flights, key):
+    sums = Counter()
+    for (period, aircraft, track), count in flights.items():
+        sums[key(period, aircraft, track)] += count
+    return sums
+
+
+def take_table(sections, title, header):
+    """Removes a section, and returns its rows below the header."""
+    first, *rows = [re.split("  +", line) for line in sections.pop(title)]
+    expect_equal(first, header, title)
+    return rows
+
+
+def audit_allocation(study, sections):
+    """Checks rules 1 and 3, and returns the proposed allocation."""
+    header = ["Period", "Aircraft", "Runway", "Track", "Today", "Proposed"]
+    today, proposed = Counter(), Counter()
+    for period, aircraft, runway, track, *counts in take_table(sections, "Allocation", header):
+        key = period, aircraft, track
+        assert key not in proposed, f"{key} is listed twice"
+        today[key], proposed[key] = (int(count.replace(",", "")) for count in counts)
+        assert min(today[key], proposed[key]) >= 0 and today[key] + proposed[key] > 0, key
+        expect_equal(runway, study.runway_of[track]["runway"], f"the runway of {key}")
+        assert study.is_open(period, track), f"{key} has too much tailwind"
+
+    expect_equal(+today, study.today, "today's traffic")
+    expect_equal(totals(proposed, lambda p, a, t: (p, a)),
+                 totals(study.today, lambda p, a, t: (p, a)), "the flights of each type and period")
+    return +proposed
+
+
+def audit_runway_use(study, proposed, sections):
+    """Checks rule 2."""
+    before, after = (totals(flights, lambda p, a, t: (p, study.runway_of[t]["strip"]))
+                     for flights in [study.today, proposed])
+    assert all(load <= study.capacity(*key) for key, load in after.items()), "a strip is overfull"
+    expected = [[*key, *(f"{count:,}" for count in [before[key], after[key], study.capacity(*key)])]
+                for key in before | after]
+    rows = take_table(sections, "Runway use", ["Period", "Strip", "Today", "Proposed", "Capacity"])
+    expect_equal(sorted(rows), sorted(expected), "runway use")
+
+
+def slack_in_people(study, names):
+    """Returns how many of these neighborhoods' people SLACK_DB could annoy, before and after."""
+    steepest = max((y1 - y0) / (x1 - x0) for (x0, y0), (x1, y1) in zip(study.curve, study.curve[1:]))
+    return 2 * SLACK_DB * steepest / 100 * sum(study.neighborhoods[n]["population"] for n in names)
+
+
+def audit_neighborhoods(study, levels, sections):
+    header = ["Name", "People", "Today dB", "Proposed dB", "Change dB", "Annoyed +/-"]
+    listed = []
+    for ending, sign in [("that gain", "-"), ("that lose", "+"), ("with no change", "0")]:
+        title = f"Neighborhoods {ending}"
+        rows = take_table(sections, title, header) if title in sections else []
+        sizes = [abs(number(row[4])) for row in rows]
+        expect_equal(sizes, sorted(sizes, reverse=True), f"the order of {title}")
+        for name, people, today_db, proposed_db, change_db, annoyed in rows:
+            listed.append(name)
+            before, after = levels[name]
+            expect_equal(people, f"{study.neighborhoods[name]['population']:,}", f"people in {name}")
+            expect_rounded(today_db, before, 2, SLACK_DB, f"today's level in {name}")
+            expect_rounded(proposed_db, after, 2, SLACK_DB, f"the proposed level in {name}")
+            expect_rounded(change_db, after - before, 2, SLACK_DB, f"the change in {name}")
+            assert change_db[0] == sign and (number(change_db) == 0) == (sign == "0"), (title, name)
+            expect_rounded(annoyed, study.annoyed(name, after) - study.annoyed(name, before), 1,
+                           slack_in_people(study, [name]), f"the people annoyed in {name}")
+
+    expect_equal(sorted(listed), sorted(study.neighborhoods), "the neighborhoods")
+
+
+def audit_summary(study, proposed, levels, cap, sections):
+    """Checks rules 4 and 5."""
+    before, after = (sum(study.annoyed(name, pair[i]) for name, pair in levels.items())
+                     for i in range(2))
+    rise = max(0, *(proposed_db - today_db for today_db, proposed_db in levels.values()))
+    slack = slack_in_people(study, levels)
+    assert rise <= cap + SLACK_DB, f"a level rises by {rise} dB"
+    assert after <= before + slack, f"{after} people would be annoyed, and only {before} are today"
+
+    departures, annoyed, largest_rise = sections.pop("Summary")
+    flights, moved = sum(study.today.values()), sum((study.today - proposed).values())
+    hours = f"{float(study.hours):,.4f}".rstrip("0").rstrip(".")
+    expect_equal(departures, f"Departures      {flights:,} in {hours} hours, with {moved:,} moved",
+                 "the summary")
+
+    today_text, proposed_text, outcome = re.fullmatch(
+        r"Highly annoyed  (\S+) people today, (\S+) as proposed \((.*)\)", annoyed).groups()
+    expect_rounded(today_text, before, 1, slack, "the people annoyed today")
+    expect_rounded(proposed_text, after, 1, slack, "the people annoyed as proposed")
+    if moved == 0:
+        expect_equal(outcome, "nothing kinder than today was found", "the outcome")
+    else:
+        expect_rounded(outcome[:-1], 100 * (after / before - 1), 1, 100 * slack / before, "the gain")
+
+    rise_text, cap_text = re.fullmatch(
+        r"Largest rise    (\S+) dB, with a cap of (\S+) dB", largest_rise).groups()
+    expect_rounded(rise_text, rise, 2, SLACK_DB, "the largest rise")
+    expect_equal(cap_text, f"{cap:.2f}", "the cap")
+    return Findings(before, after, rise)
+
+
+def audit(folder, cap):
+    """Fails unless the report keeps every rule. Returns the model's findings."""
+    report = subprocess.check_output([os.environ["PROGRAM"], folder, "--cap", str(cap)],
+                                     encoding="utf-8")
+    sections = {}
+    for section in report.split("\n\n"):
+        title, *lines = section.splitlines()
+        sections[title.strip("= ")] = lines
+
+    study = Study(folder)
+    proposed = audit_allocation(study, sections)
+    audit_runway_use(study, proposed, sections)
+    places = map(place_of, study.neighborhoods.values())
+    levels = dict(zip(study.neighborhoods, study.levels(places, [study.today, proposed])))
+    audit_neighborhoods(study, levels, sections)
+    return audit_summary(study, proposed, levels, cap, sections)
