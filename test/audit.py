@@ -3,6 +3,7 @@
 Only the proposed allocation is taken from the report. Every other figure is worked out again by
 model.py, and the rules in NOTES.md are judged on the model's figures.
 """
+import math
 import os
 import re
 import subprocess
@@ -130,8 +131,72 @@ def audit_summary(study, proposed, levels, cap, sections):
     return Findings(before, after, rise)
 
 
-def audit(folder, cap):
-    """Fails unless the report keeps every rule. Returns the model's findings."""
+def level_symbol(level):
+    return " ·:░▒▓█"[sum(level >= start for start in [40, 45, 50, 55, 60, 65])]
+
+
+def change_symbol(before, after):
+    if max(before, after) < 40:
+        return " "
+    return "=-·+#"[sum(after - before > edge for edge in [-2, -0.2, 0.2, 2])]
+
+
+def take_map(sections, title, legend):
+    """Removes a section, and returns the rows inside its frame."""
+    top, *rows, _, printed_legend = sections.pop(title)
+    assert len(top) <= 80 and all(len(row) == len(top) for row in rows), f"{title} is out of shape"
+    expect_equal(printed_legend, legend, title)
+    return [row[1:-1] for row in rows]
+
+
+def audit_maps(study, proposed, sections, cell_step):
+    level_legend = "· 40+  : 45+  ░ 50+  ▒ 55+  ▓ 60+  █ 65+ dB"
+    change_legend = "Quieter by  - 0.2+  = 2+ dB    Louder by  + 0.2+  # 2+ dB    · about the same"
+    maps = [take_map(sections, "Map of today's levels", level_legend),
+            take_map(sections, "Map of the proposed levels", level_legend),
+            take_map(sections, "Map of the change", change_legend)]
+    row_count, column_count = len(maps[0]), len(maps[0][0])
+    corner, scale, *key = sections.pop("Key to the maps")
+    width, height = map(float, re.search(r"is (\S+) m wide and (\S+) m tall", scale).groups())
+
+    # The key rounds the corner to a meter. The maps are centered on the landmarks, which fixes it.
+    xs, ys = zip(*map(place_of, [*study.runways.values(), *study.neighborhoods.values()]))
+    left = (min(xs) + max(xs) - width * column_count) / 2
+    top = (min(ys) + max(ys) + height * row_count) / 2
+    for text, exact in zip(re.search(r"x = (\S+) m, y = (\S+) m", corner).groups(), [left, top]):
+        expect_rounded(text, exact, 0, 1e-6, "the maps' corner")
+
+    def cell_of(landmark):
+        x, y = place_of(landmark)
+        row, column = math.floor((top - y) / height), math.floor((x - left) / width)
+        assert 0 <= row < row_count and 0 <= column < column_count, f"{landmark} is off the maps"
+        return row, column
+
+    largest_in_cell = {}
+    for name, place in sorted(study.neighborhoods.items(), key=lambda item: -item[1]["population"]):
+        largest_in_cell.setdefault(cell_of(place), name)
+    letters = dict(zip(largest_in_cell, "ABCDEFGHIJKLMNOPQRSTUVWXYZ"))
+    expect_equal([entry for line in key for entry in re.split("  +", line)],
+                 [f"{letter} {largest_in_cell[cell]}" for cell, letter in letters.items()], "the key")
+    marks = {cell_of(runway): "@" for runway in study.runways.values()} | letters
+    for (row, column), mark in marks.items():
+        expect_equal([rows[row][column] for rows in maps], [mark] * 3, f"the mark at {row, column}")
+
+    cells = [divmod(i, column_count) for i in range(0, row_count * column_count, cell_step)]
+    sample = [cell for cell in cells if cell not in marks]
+    centers = [(left + (column + 0.5) * width, top - (row + 0.5) * height) for row, column in sample]
+    for (row, column), (before, after) in zip(sample, study.levels(centers, [study.today, proposed])):
+        nearby = [(before + a, after + b) for a in [-SLACK_DB, SLACK_DB] for b in [-SLACK_DB, SLACK_DB]]
+        symbols = [rows[row][column] for rows in maps]
+        assert symbols in [[level_symbol(a), level_symbol(b), change_symbol(a, b)] for a, b in nearby], (
+            f"the maps show {symbols} at {row, column}, for {before} dB and then {after} dB")
+
+
+def audit(folder, cap, cell_step=1):
+    """Fails unless the report keeps every rule, and returns the model's findings.
+
+    To save time, `cell_step` checks only one in so many of the maps' cells.
+    """
     report = subprocess.check_output([os.environ["PROGRAM"], folder, "--cap", str(cap)],
                                      encoding="utf-8")
     sections = {}
@@ -145,4 +210,7 @@ def audit(folder, cap):
     places = map(place_of, study.neighborhoods.values())
     levels = dict(zip(study.neighborhoods, study.levels(places, [study.today, proposed])))
     audit_neighborhoods(study, levels, sections)
-    return audit_summary(study, proposed, levels, cap, sections)
+    findings = audit_summary(study, proposed, levels, cap, sections)
+    audit_maps(study, proposed, sections, cell_step)
+    assert not sections, f"these sections weren't audited: {list(sections)}"
+    return findings
