@@ -14,7 +14,7 @@ from model import Study, place_of
 # The program approximates a far segment to about a millionth of its energy, and the model doesn't.
 SLACK_DB = 1e-5
 
-Findings = namedtuple("Findings", "annoyed_today annoyed_as_proposed largest_rise")
+Findings = namedtuple("Findings", "proposed annoyed_today annoyed_as_proposed largest_rise")
 
 
 def number(text):
@@ -128,7 +128,7 @@ def audit_summary(study, proposed, levels, cap, sections):
         r"Largest rise    (\S+) dB, with a cap of (\S+) dB", largest_rise).groups()
     expect_rounded(rise_text, rise, 2, SLACK_DB, "the largest rise")
     expect_equal(cap_text, f"{cap:.2f}", "the cap")
-    return Findings(before, after, rise)
+    return Findings(proposed, before, after, rise)
 
 
 def level_symbol(level):

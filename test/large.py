@@ -86,7 +86,7 @@ def write_traffic():
 write_airport()
 write_fleet()
 write_traffic()
-before, after, largest_rise = audit(".", CAP, cell_step=7)
+_, before, after, largest_rise = audit(".", CAP, cell_step=7)
 print(f"{before:.1f} people are annoyed today, and {after:.1f} as proposed")
 assert round(largest_rise, 2) == CAP
 assert after < 0.95 * before

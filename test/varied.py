@@ -1,0 +1,143 @@
+#!/usr/bin/env python3
+"""Audits the built program, $PROGRAM, on small random airports in which no two things are alike.
+
+Strips, runways and periods each have their own limits, hours and penalties, and the columns and
+rows are shuffled, so a value that's taken from the wrong one shows in the report. The optional
+arguments are the first seed and the one after the last.
+"""
+import csv
+import math
+import random
+import sys
+from collections import Counter
+
+from audit import SLACK_DB, audit, totals
+from model import Study, place_of
+
+FIRST_SEED, END_SEED = map(int, sys.argv[1:] or [0, 100])
+
+
+def write(name, header, rows, keeps_order=False):
+    columns = rng.sample(header.split(), len(header.split()))
+    with open(f"{name}.csv", "w", newline="", encoding="utf-8") as file:
+        writer = csv.DictWriter(file, columns)
+        writer.writeheader()
+        for row in rows if keeps_order else rng.sample(rows, len(rows)):
+            writer.writerow(dict(zip(header.split(), row)))
+
+
+def interleaved(groups):
+    """Mixes the groups' rows, and keeps each group's in order."""
+    turns = [i for i, group in enumerate(groups) for _ in group]
+    rng.shuffle(turns)
+    return [groups[i].pop(0) for i in turns]
+
+
+def near(origin, radius):
+    return [axis + rng.uniform(-radius, radius) for axis in origin]
+
+
+def write_airport(origin):
+    runways, tracks = [], []
+    for strip in range(rng.randint(1, 4)):
+        direction, rate = rng.uniform(0, 360), round(rng.uniform(3, 30), 4)
+        for heading in [direction, (direction + 180) % 360][:2 if strip == 0 else rng.randint(1, 2)]:
+            name, (x, y) = f"runway {len(runways)}", near(origin, 1500)
+            runways.append([name, f"strip {strip}", x, y, heading, rng.uniform(0, 10), rate])
+            for _ in range(rng.randint(1 if strip == 0 else 0, 2)):
+                tracks.append([[f"track {len(tracks)}", name, *at] for at in route(x, y, heading)])
+    write("runways", "runway strip x_m y_m heading_deg max_tailwind_kt departures_per_hour", runways)
+    write("tracks", "track runway x_m y_m", interleaved(tracks), keeps_order=True)
+
+
+def route(x, y, heading):
+    heading += rng.uniform(-19, 19)
+    for _ in range(rng.randint(1, 4)):
+        length = rng.uniform(500, 5000)
+        x += length * math.sin(math.radians(heading))
+        y += length * math.cos(math.radians(heading))
+        heading += rng.uniform(-120, 120)
+        yield x, y
+
+
+def write_fleet():
+    profiles, noise = [], []
+    for aircraft in [f"type {i}" for i in range(rng.randint(1, 3))]:
+        thrusts = rng.sample([60, 75, 100], rng.randint(1, 3))
+        distance, height, points = 0, 0, []
+        for i in range(rng.randint(2, 5)):
+            speed = rng.uniform(110, 280) if i > 0 else rng.choice([0, 20])
+            thrust = rng.uniform(50, 110) if len(thrusts) > 1 else thrusts[0]
+            points.append([aircraft, distance, height, speed, thrust])
+            distance += rng.uniform(1000, 6000)
+            height += rng.uniform(100, 700) if i > 0 else rng.choice([0, 0, 50])
+        profiles.append(points)
+        loudness = rng.uniform(110, 135)
+        for thrust in thrusts:
+            for meters in rng.sample([60, 300, 1200, 3000, 7600], rng.randint(2, 4)):
+                sel = loudness + thrust / 5 - 20 * math.log10(meters) + rng.uniform(-1, 1)
+                noise.append([aircraft, thrust, meters, sel])
+    write("profiles", "aircraft distance_m height_m speed_kt thrust", interleaved(profiles),
+          keeps_order=True)
+    write("noise", "aircraft thrust distance_m sel_db", noise)
+
+
+def write_surroundings(origin):
+    write("periods", "period hours wind_from_deg wind_kt penalty_db",
+          [[f"period {i}", round(10 ** rng.uniform(0, 3.5), 4), rng.uniform(0, 360),
+            rng.uniform(0, 15), rng.uniform(0, 12)] for i in range(rng.randint(1, 4))])
+    write("neighborhoods", "neighborhood x_m y_m population",
+          [[f"Île {i}, north", *near(origin, 9000), rng.choice([0, 50, rng.randrange(40_000)])]
+           for i in range(rng.choice([1, 3, 8, 40]))])
+    levels = sorted(rng.sample(range(25, 80), rng.randint(2, 5)))
+    percents = sorted(rng.choice([0, 30, 100, rng.uniform(0, 100)]) for _ in levels)
+    write("annoyance", "level_db percent_annoyed", list(zip(levels, percents)), keeps_order=True)
+
+
+def write_traffic():
+    """Fills some strips to the last flight, and leaves some periods and types without any."""
+    write("traffic", "period aircraft track flights", [])
+    study, today, loads = Study("."), Counter(), Counter()
+    for i, period in enumerate(study.periods):
+        flights = [key for key in study.flights if study.is_open(period, key[1])]
+        for aircraft, track in rng.choices(flights, k=rng.randint(1 if i == 0 else 0, 6)):
+            use = period, study.runway_of[track]["strip"]
+            room = study.capacity(*use) - loads[use]
+            count = min(room, rng.choice([1, room, 1 + rng.randint(0, room)]))
+            today[period, aircraft, track] += count
+            loads[use] += count
+    write("traffic", "period aircraft track flights", [[*key, n] for key, n in today.items()])
+
+
+def expect_no_easy_gain(study, cap, findings):
+    """Tries moving each single flight. A program that never moved any would pass the audit."""
+    moves = {}
+    for period, aircraft, source in findings.proposed:
+        for target in study.runway_of:
+            left, taken = (period, aircraft, source), (period, aircraft, target)
+            moved = findings.proposed + Counter([taken]) - Counter([left])
+            loads = totals(moved, lambda p, a, t: (p, study.runway_of[t]["strip"]))
+            fits = all(load <= study.capacity(*use) for use, load in loads.items())
+            if target != source and fits and study.is_open(period, target):
+                moves[left, taken] = moved
+
+    places = map(place_of, study.neighborhoods.values())
+    today, *outcomes = zip(*study.levels(places, [study.today, *moves.values()]))
+    for (left, taken), levels in zip(moves, outcomes):
+        if all(after - before < cap - SLACK_DB for before, after in zip(today, levels)):
+            annoyed = sum(map(study.annoyed, study.neighborhoods, levels))
+            assert annoyed >= findings.annoyed_as_proposed * (1 - 1e-9), f"{left} to {taken} helps"
+
+
+for seed in range(FIRST_SEED, END_SEED):
+    rng = random.Random(seed)
+    center, cap_db = near([0, 0], 1e6), rng.choice([0, 0.01, 0.75, 3, 100])
+    write_airport(center)
+    write_fleet()
+    write_surroundings(center)
+    write_traffic()
+    try:
+        expect_no_easy_gain(Study("."), cap_db, audit(".", cap_db, cell_step=23))
+    except Exception:
+        print(f"seed {seed} failed")
+        raise
