@@ -48,28 +48,74 @@ fn best_count(most: Int, cost_of: fn(Int) -> F64) -> Int {
   if is_better(lowest, start) { best } else { 0 }
 }
 
-// Returns flights to today's tracks wherever that annoys nobody more. Where the annoyance curve is
-// flat, a search can move them to no purpose, and some neighborhood would lose for nothing.
-pub fn put_back(problem: Problem, edit draft: Draft) {
-  for period, open_tracks in problem.open_tracks {
-    for aircraft, today in problem.study.today[period] {
-      for from in open_tracks {
-        for to in open_tracks {
-          flights = draft.allocation[period][aircraft]
-          misplaced = min(flights[from] - today[from], today[to] - flights[to])
-          if misplaced <= 0 { continue }
-          move = Move { period, shifts: [Shift { aircraft, from, to }] }
-          move_if_free(problem, edit draft, move, misplaced)
-        }
-      }
+// Flights that are put back can make room for a gain, and a gain can let more be put back. This
+// nearly always ends after a round or two.
+const max_rounds = 8
+
+// Makes a draft final. Afterward, no flight can go back to today's track for free.
+pub fn settle(problem: Problem, edit draft: Draft) {
+  _ = put_back(problem, edit draft)
+  for _ in 0..max_rounds {
+    descend(problem, edit draft)
+    if not put_back(problem, edit draft) { return }
+  }
+}
+
+// The energies are recounted after this many turns, before their rounding errors can add up.
+const max_turns = 1000
+
+// Returns flights to today's tracks wherever that annoys nobody more, and says whether there were
+// any. Where the annoyance curve is flat, a search can move them to no purpose, and some
+// neighborhood would lose for nothing.
+fn put_back(problem: Problem, edit draft: Draft) -> Bool {
+  var has_moved = false
+  loop {
+    draft.recount(problem)
+    var moves = ways_back(problem, draft)
+    moves.retain(move => move_if_free(problem, edit draft, move))
+    if moves.is_empty() { return has_moved }
+    has_moved = true
+
+    // Groups can take many turns at making room for each other, so those that moved go first.
+    for _ in 0..max_turns {
+      moves.retain(move => move_if_free(problem, edit draft, move))
     }
   }
 }
 
-// Makes the move with up to `most` flights, as far as it doesn't add to the burden.
-fn move_if_free(problem: Problem, edit draft: Draft, move: Move, most: Int) {
+// Returns the moves that would bring the draft closer to today's traffic.
+fn ways_back(problem: Problem, draft: Draft) -> List<Move> {
+  var moves = List<Move>()
+  for period, open_tracks in problem.open_tracks {
+    for aircraft in 0..problem.study.fleet.size {
+      for from in open_tracks {
+        for to in open_tracks {
+          shift = Shift { aircraft, from, to }
+          if misplaced(problem, draft, period, shift) > 0 {
+            moves.push(Move { period, shifts: [shift] })
+          }
+        }
+      }
+    }
+  }
+
+  moves
+}
+
+// Returns how many flights the shift can take before either track has as many as it does today.
+fn misplaced(problem: Problem, draft: Draft, period: Size, shift: Shift) -> Int {
+  flights = draft.allocation[period][shift.aircraft]
+  today = problem.study.today[period][shift.aircraft]
+  min(flights[shift.from] - today[shift.from], today[shift.to] - flights[shift.to])
+}
+
+// Makes one of the ways back, as far as it doesn't add to the burden. Returns whether that's at
+// all.
+fn move_if_free(problem: Problem, edit draft: Draft, move: Move) -> Bool {
   effect = problem.effect_of(move)
-  allowed = draft.most_within_cap(problem, effect, min(most, draft.most_flights(problem, move)))
+  most =
+    min(misplaced(problem, draft, move.period, move.shifts[0]), draft.most_flights(problem, move))
+  allowed = draft.most_within_cap(problem, effect, most)
   burden = problem.burden(draft.energies)
   var free = 0, too_many = allowed + 1, count = allowed
   while count > free {
@@ -83,4 +129,5 @@ fn move_if_free(problem: Problem, edit draft: Draft, move: Move, most: Int) {
   }
 
   draft.apply(problem, move, effect, free)
+  free > 0
 }

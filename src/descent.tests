@@ -1,6 +1,6 @@
 import ./exposure { Exposure }
 import ./plan { Cap }
-import ./samples { jet, on_two_strips, town_and_village }
+import ./samples { curve_through, jet, on_two_strips, town_and_village }
 import ./study { Allocation, Study }
 
 fn descended(study: Study, cap: Cap) -> Allocation {
@@ -33,4 +33,16 @@ test "the best count is found beyond a rise, and a tie moves nothing" {
   expect best_count(100, count => F64((count - 16).abs() + 1)) == 16
   expect best_count(100, count => if count < 100 { F64(10 + count) } else { 5.0 }) == 100
   expect best_count(100, _ => 7.0) == 0
+}
+
+test "flights go back to today's tracks, even if they have to take turns" {
+  // The two types have changed places, and there's room for only one more flight on either strip.
+  var study = on_two_strips(300, 300.1)
+  study = Study { ..study, fleet: study.fleet + study.fleet, today: [[[0, 3000], [3000, 0]]] }
+  study.annoyance.percent_by_level = curve_through([(90.0, 0.0), (100.0, 10.0)])
+  exposure = Exposure.of_neighborhoods(study)
+  problem = Problem(study, exposure, 1)
+  var draft = Draft(problem, [[[3000, 0], [0, 3000]]])
+  settle(problem, edit draft)
+  expect draft.allocation == study.today
 }

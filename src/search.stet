@@ -1,7 +1,7 @@
 // Finds the plan for a study.
 import parallel
 import random
-import ./descent { descend, is_better, put_back }
+import ./descent { descend, is_better, settle }
 import ./draft { Draft, Move, Problem, Shift }
 import ./exposure { Exposure }
 import ./flight { decibels_of }
@@ -53,8 +53,7 @@ fn propose(problem: Problem, tries: Tries) -> Allocation {
     }
   }
 
-  put_back(problem, edit best)
-  descend(problem, edit best)
+  settle(problem, edit best)
   best.recount(problem)
   is_kinder = is_better(problem.burden(best.energies), problem.burden(today.energies))
   if is_kinder { best.allocation } else { today.allocation }

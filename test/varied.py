@@ -110,7 +110,10 @@ def write_traffic():
 
 
 def expect_no_easy_gain(study, cap, findings):
-    """Tries moving each single flight. A program that never moved any would pass the audit."""
+    """Tries moving each single flight. None may help, and none may go back to its track for free.
+
+    A program that never moved a flight would pass the audit, but not this.
+    """
     moves = {}
     for period, aircraft, source in findings.proposed:
         for target in study.runway_of:
@@ -127,6 +130,8 @@ def expect_no_easy_gain(study, cap, findings):
         if all(after - before < cap - SLACK_DB for before, after in zip(today, levels)):
             annoyed = sum(map(study.annoyed, study.neighborhoods, levels))
             assert annoyed >= findings.annoyed_as_proposed * (1 - 1e-9), f"{left} to {taken} helps"
+            if left in findings.proposed - study.today and taken in study.today - findings.proposed:
+                assert annoyed > findings.annoyed_as_proposed, f"{left} can go back to {taken}"
 
 
 for seed in range(FIRST_SEED, END_SEED):
