@@ -24,8 +24,8 @@ test "flights leave the town until the other strip is full" {
 
 test "loud and quiet aircraft change places when both strips are full" {
   var study = on_two_strips(5, 5)
-  study.fleet.push(jet([(0.0, 1000.0, 160.0, 100.0), (1000.0, 1000.0, 160.0, 100.0)]))
-  study.today = [[[0, 50], [50, 0]]]
+  loud = jet([(0.0, 1000.0, 160.0, 100.0), (1000.0, 1000.0, 160.0, 100.0)])
+  study = Study { ..study, fleet: study.fleet + [loud], today: [[[0, 50], [50, 0]]] }
   expect descended(study, 20) == [[[50, 0], [0, 50]]]
 }
 

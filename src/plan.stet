@@ -107,6 +107,58 @@ pub spec fn keeps_capacities(study: Study, allocation: Allocation) -> Bool {
   }
 }
 
+spec fn on_runway(study: Study, by_track: [Int], runway: Int) -> Int {
+  range_list(0, by_track.size).sum(track => {
+    if study.tracks.get(track) is some(details) and details.runway == runway {
+      by_track[track]
+    } else {
+      0
+    }
+  })
+}
+
+// Every runway has a strip, and never gets more departures than that strip has time for. This
+// starts from the runways, so that none can slip past the rule above, which starts from the strips.
+pub spec fn no_runway_is_overfull(study: Study, allocation: Allocation) -> Bool {
+  every period, by_aircraft in allocation {
+    every runway, details in study.runways {
+      study.strips.get(details.strip) is some(strip)
+        and study.periods.get(period) is some(time)
+        and by_aircraft.sum(by_track => on_runway(study, by_track, runway)) * 100_000_000
+          <= strip.departures_per_hour.units * time.hours.units
+    }
+  }
+}
+
+// A runway's flights are among its strip's.
+proof fn strips_limit_runways(study: Study, allocation: Allocation) {
+  require keeps_flights(study, allocation), keeps_capacities(study, allocation)
+  claim no_runway_is_overfull(study, allocation)
+
+  prove every by_aircraft in allocation {
+    every runway, details in study.runways {
+      by_aircraft.sum(by_track => on_runway(study, by_track, runway))
+        <= by_aircraft.sum(by_track => on_strip(study, by_track, details.strip))
+    }
+  } by {
+    runway_within_strip(study, by_aircraft, runway)
+  }
+}
+
+proof fn runway_within_strip(study: Study, by_aircraft: [List<Int>], runway: Int) {
+  require 0 <= runway < study.runways.size
+  require every by_track in by_aircraft {
+    every flights in by_track { flights >= 0 }
+  }
+
+  claim by_aircraft.sum(by_track => on_runway(study, by_track, runway))
+    <= by_aircraft.sum(by_track => on_strip(study, by_track, study.runways[runway].strip))
+
+  prove every by_track in by_aircraft {
+    on_runway(study, by_track, runway) <= on_strip(study, by_track, study.runways[runway].strip)
+  }
+}
+
 // Returns how many of one period's departures use the strip.
 pub fn strip_load(study: Study, by_aircraft: [List<Int>], strip: Size) -> Int {
   claim result == by_aircraft.sum(by_track => on_strip(study, by_track, strip))
@@ -164,6 +216,7 @@ pub type Plan {
   claim keeps_flights(@study, @allocation)
   claim keeps_tailwinds(@study, @allocation)
   claim keeps_capacities(@study, @allocation)
+  claim no_runway_is_overfull(@study, @allocation)
   claim keeps_cap(@before, @after, @cap)
   claim burden(@study, @after) <= burden(@study, @before)
 
@@ -187,5 +240,6 @@ pub fn approve(
   after = exposure.levels(allocation)
   if cap_breach(before, after, cap) is some(breach) { fail breach }
   if not (burden(study, after) <= burden(study, before)) { fail Breach.more_annoyed }
+  proof strips_limit_runways(study, allocation)
   Plan { study, cap, allocation, before, after }
 }

@@ -12,7 +12,13 @@ pub data Study {
   neighborhoods: List<Neighborhood>,
   annoyance: Annoyance,
   today: Allocation,
-} where every track in tracks { track.runway < runways.size }
+}
+  where every runway in runways { runway.strip < strips.size },
+    every track in tracks { track.runway < runways.size },
+    today.size == periods.size and every by_aircraft in today {
+      by_aircraft.size == fleet.size
+        and every by_track in by_aircraft { by_track.size == tracks.size }
+    }
 
 // Hours and rates are exact, so that a capacity is never a flight short through rounding.
 pub type Amount = Decimal(4)

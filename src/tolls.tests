@@ -24,11 +24,11 @@ test "two moves are made together, where either alone would break the cap" {
   // One type is low over the village, which is nearer, and the other is low over the town.
   var study = town_and_village()
   study.neighborhoods[1].place = Point { x: -2e4, y: 0.0 }
-  study.fleet = [(500.0, 2000.0), (2000.0, 500.0)].map(((near, far)) => {
+  fleet = [(500.0, 2000.0), (2000.0, 500.0)].map(((near, far)) => {
     jet([(0.0, near, 160.0, 50.0), (4e4, near, 160.0, 50.0), (6e4, far, 160.0, 50.0)])
   })
 
-  study.today = [[[0, 50], [50, 0]]]
+  study = Study { ..study, fleet, today: [[[0, 50], [50, 0]]] }
 
   exposure = Exposure.of_neighborhoods(study)
   problem = Problem(study, exposure, 0)
