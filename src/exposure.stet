@@ -18,6 +18,18 @@ pub fn Exposure.at(study: Study, places: [Point]) -> Exposure {
 }
 
 pub fn Exposure.of_neighborhoods(study: Study) -> Exposure {
+  claim result.place_count == study.neighborhoods.size
+  claim result.footprints.size == study.fleet.size and every a, by_track in result.footprints {
+    by_track.size == study.tracks.size and every t, footprint in by_track {
+      footprint.size == study.neighborhoods.size and every n, energy in footprint {
+        identical(
+          energy,
+          Flight(study.fleet[a], study.tracks[t].route).energy_at(study.neighborhoods[n].place),
+        )
+      }
+    }
+  }
+
   Exposure.at(study, study.neighborhoods.map(neighborhood => neighborhood.place))
 }
 

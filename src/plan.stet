@@ -217,10 +217,13 @@ pub type Plan {
   claim keeps_tailwinds(@study, @allocation)
   claim keeps_capacities(@study, @allocation)
   claim no_runway_is_overfull(@study, @allocation)
+  claim identical(@before, Exposure.of_neighborhoods(@study).levels(@study.today))
+  claim identical(@after, Exposure.of_neighborhoods(@study).levels(@allocation))
+  claim @after.size == @study.neighborhoods.size
   claim keeps_cap(@before, @after, @cap)
   claim burden(@study, @after) <= burden(@study, @before)
 
-// `exposure` is that of the study's neighborhoods.
+// The exposure is passed in only because it's slow to work out again.
 pub fn approve(
   study: read Study,
   exposure: Exposure,
@@ -228,10 +231,20 @@ pub fn approve(
   take allocation: Allocation,
 ) -> Plan {
   from study
+  proved require Exposure.of_neighborhoods(study) returns _
+  proved require identical(exposure, Exposure.of_neighborhoods(study))
   claim if succeeds { result.allocation == old allocation and result.cap == cap }
   claim if succeeds { identical(result.study, study) }
-  claim if succeeds { identical(result.before, exposure.levels(study.today)) }
-  claim if succeeds { identical(result.after, exposure.levels(result.allocation)) }
+
+  // Nothing is refused that keeps the rules.
+  claim if keeps_flights(study, old allocation)
+      and keeps_tailwinds(study, old allocation)
+      and keeps_capacities(study, old allocation)
+      and keeps_cap(exposure.levels(study.today), exposure.levels(old allocation), cap)
+      and burden(study, exposure.levels(old allocation))
+        <= burden(study, exposure.levels(study.today)) {
+    succeeds
+  }
 
   if not has_same_flights(study, allocation) { fail Breach.flights_changed }
   if tailwind_breach(study, allocation) is some(breach) { fail breach }
