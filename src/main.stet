@@ -34,6 +34,19 @@ fn read_files(folder: Path) -> Files {
 }
 
 fn run(options: Options) -> Text {
+  // The search gets the study that was read, and the options that were given.
+  claim before share_out(study, cap, tries) {
+    last read_study returned given
+      and identical(study, given)
+      and cap == options.cap
+      and tries == (options.tries else usual_tries(study))
+  }
+
+  // The tables and the maps are of the plan that it found.
+  claim if succeeds {
+    last share_out returned plan and result == "{report(plan)}\n{maps(plan)}"
+  }
+
   study = read_study(read_files(options.study.path()))
   plan = share_out(study, options.cap, options.tries else usual_tries(study))
   "{report(plan)}\n{maps(plan)}"
@@ -45,6 +58,16 @@ fn report_error(exit_code: u8, message: Str) -> u8 {
 }
 
 fn main() -> u8 {
+  claim before run(given) {
+    last cli.read<Options>(_, _, _, _, _) returned parsed and identical(given, parsed)
+  }
+
+  // A run that succeeds prints that text and nothing else.
+  claim if result == 0 and run called { last run returned text and io.printed() == text.bytes }
+
+  // If there's no plan, nothing goes to standard output.
+  claim if run failed { result != 0 and io.printed() == [] }
+
   options = cli.read<Options>("share-noise") catch e { return cli.report(e) }
   output = run(options) catch e {
     return match e {

@@ -75,6 +75,7 @@ fn closed_track_in_use(study: Study, period: Size, by_track: [Int]) -> Size? {
 
 pub fn tailwind_breach(study: Study, allocation: Allocation) -> Breach? {
   claim (result is none) == keeps_tailwinds(study, allocation)
+  claim result is none | some(:tailwind(_, _))
 
   for period, by_aircraft in allocation {
     for by_track in by_aircraft {
@@ -176,6 +177,7 @@ pub fn strip_load(study: Study, by_aircraft: [List<Int>], strip: Size) -> Int {
 pub fn capacity_breach(study: Study, allocation: Allocation) -> Breach? {
   require allocation.size == study.periods.size
   claim (result is none) == keeps_capacities(study, allocation)
+  claim result is none | some(:capacity(_, _, _))
 
   for period, by_aircraft in allocation {
     for strip, details in study.strips {

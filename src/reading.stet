@@ -52,6 +52,9 @@ data TrafficRow is Csv { period: Name, aircraft: Name, track: Name, flights: Cou
 data AnnoyanceRow is Csv { level_db: Decibels, percent_annoyed: Percent }
 
 pub fn read_study(files: Files) -> Study {
+  claim if succeeds { plan.keeps_tailwinds(result, result.today) }
+  claim if succeeds { plan.keeps_capacities(result, result.today) }
+
   (strips, runways, runway_names) = read_runways(files.runways)
   (tracks, track_names) = read_tracks(files.tracks, runways, runway_names)
   (fleet, aircraft_names) = read_fleet(files.profiles, files.noise)

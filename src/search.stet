@@ -5,15 +5,16 @@ import ./descent { descend, is_better, settle }
 import ./draft { Draft, Move, Problem, Shift }
 import ./exposure { Exposure }
 import ./flight { decibels_of }
-import ./plan { Cap, Plan, approve }
+import ./plan { Cap, Plan, approve, keeps_capacities, keeps_tailwinds }
 import ./sheet { Mistake }
 import ./study { Allocation, Study }
 import ./tolls { relax }
 
 pub type Tries = Int where 1 <= it <= 1_000_000
 
-// Today's traffic has to keep the runways' limits, as `read_study` ensures.
 pub fn share_out(study: read Study, cap: Cap, tries: Tries) -> Plan {
+  // The search starts from today's traffic, and falls back on it.
+  proved require keeps_tailwinds(study, study.today), keeps_capacities(study, study.today)
   claim if succeeds { identical(result.study, study) and result.cap == cap }
 
   exposure = Exposure.of_neighborhoods(study)
