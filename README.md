@@ -35,7 +35,7 @@ Levels are averaged over all the periods' hours, so **list the hours without fli
 
 **The cap protects the listed points.** Places between them can rise by more, as the map of the change shows. List every place that matters, with a population of 0 if need be.
 
-**The allocation is the best that was found,** and a better one may exist. The example takes under a second. An airport with 24 periods, 30 aircraft types, 36 tracks and 2,000 neighborhoods takes about 45 seconds on four cores.
+**The allocation is the best that was found,** and a better one may exist, even at a tiny airport. On tiny airports that it wasn't tuned on, where every allocation can be tried, the search missed the best one once in 1,000 in the tests, and twice in 916 in a review, by up to 0.8%. More `--tries` can help. The example takes under a second. An airport with 24 periods, 30 aircraft types, 36 tracks and 2,000 neighborhoods takes about 45 seconds on four cores.
 
 ## What's proved, and what's tested
 These rules are checked on every run, and the check is proved to pass only an allocation that keeps them. If the search ever broke one, the program would stop and print no report.
@@ -44,4 +44,4 @@ These rules are checked on every run, and the check is proved to pass only an al
 - No flight uses a runway that's closed by its tailwind. Working out which are closed is only tested.
 - No neighborhood's level rises by more than the cap, and no more people are annoyed than today. Working out the levels and the annoyance is only tested.
 
-Reading the files, the search, and the printed tables and maps are only tested. The tests compare levels with sums done by hand, and plans with a separate model of the rules. On 200 tiny airports they compare the search with trying every allocation. test/large.py audits the built program's report on a large airport, and slow/largest.sh does so at the size above.
+Reading the files, the search, and the printed tables and maps are only tested. The tests compare levels with sums done by hand, and plans with a separate model of the rules. They compare the search with trying every allocation, on the 200 tiny airports that it was tuned on and on 1,000 others. test/large.py audits the built program's report on a large airport, and slow/largest.sh does so at the size above.

@@ -2,7 +2,7 @@
 // spec. The model shares only the sound of a single flight with the program.
 import ./annoyance { Annoyance }
 import ./flight { Flight, Point }
-import ./samples { curve_through, jet, town_and_village }
+import ./samples { calm, curve_through, jet, town_and_village }
 import ./study { Amount, Neighborhood, Period, Runway, Strip, Track }
 
 // Each runway has one track. The first two share a strip, and today's traffic fills or nearly fills
@@ -197,23 +197,66 @@ fn splits(flights: Int) -> List<List<Int>> {
   all
 }
 
-test "on tiny airports, the search finds the best of all allocations" {
+// Returns how many people the search leaves annoyed at a tiny airport, and the fewest there can be.
+fn found_and_lowest(seed: Int) -> (F64, F64) {
+  limit = SampleCap.all[seed % 4]
+  study = random_study(seed, 1, 5)
+  model = Model(study)
+  var lowest = F64.infinity()
+  for first in splits(study.today[0][0].sum()) {
+    for second in splits(study.today[0][1].sum()) {
+      allocation: Allocation = [[first, second]]
+      if model.allows(allocation, limit.db) { lowest = min(lowest, model.annoyed(allocation)) }
+    }
+  }
+
+  (model.annoyed(share_out(study, limit.cap, usual_tries(study)).allocation), lowest)
+}
+
+test "on the tiny airports that it was tuned on, the search finds the best of all allocations" {
   set_time_limit(120s)
   for seed in 0..200 {
-    limit = SampleCap.all[seed % 4]
-    study = random_study(seed, 1, 5)
-    model = Model(study)
-    var lowest = F64.infinity()
-    for first in splits(study.today[0][0].sum()) {
-      for second in splits(study.today[0][1].sum()) {
-        allocation: Allocation = [[first, second]]
-        if model.allows(allocation, limit.db) { lowest = min(lowest, model.annoyed(allocation)) }
-      }
-    }
-
-    found = model.annoyed(share_out(study, limit.cap, usual_tries(study)).allocation)
+    (found, lowest) = found_and_lowest(seed)
     expect found.is_near(lowest, 1e-6)
   }
+}
+
+// Don't tune the search on these, or they'll say nothing about other airports. It misses the best
+// allocation for seed 866, by 0.14%. Elsewhere it has missed 2 in 916, by up to 0.8%.
+test "on other tiny airports, the search seldom misses the best allocation, and never by much" {
+  set_time_limit(300s)
+  var misses = 0
+  for seed in 200..1200 {
+    (found, lowest) = found_and_lowest(seed)
+    expect lowest - 1e-6 <= found <= 1.01 * lowest
+    if found > lowest + 1e-6 { misses += 1 }
+  }
+
+  expect misses <= 3
+}
+
+test "over many airports, twice the tries find something kinder" {
+  set_time_limit(120s)
+  studies = List.filled_by(100, seed => random_study(seed, 2, 5))
+  totals = [1, 2, 4, 8].map(tries => studies.sum(study => {
+    Model(study).annoyed(share_out(study, 3, tries).allocation)
+  }))
+
+  expect totals[0] > totals[1] > totals[2] > totals[3]
+}
+
+test "by default there are 4 to 64 tries, and fewer for a larger study" {
+  study = Study {
+    ..town_and_village(),
+    periods: List.filled(1000, calm(24)),
+    today: List.filled(1000, [[90, 10]]),
+  }
+
+  tries = [2, 250, 2500].map(count => {
+    usual_tries(Study { ..study, neighborhoods: List.filled(count, study.neighborhoods[0]) })
+  })
+
+  expect tries == [64, 32, 4]
 }
 
 test "no more flights are moved than it takes to get below a step in the curve" {

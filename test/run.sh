@@ -27,6 +27,18 @@ expect_text out 'Neighborhoods that lose'
 # The same study always gives the same report.
 "$PROGRAM" "$example" --cap 1 | diff out -
 
+# The example is small enough for 64 tries by default, and one try doesn't get as far.
+"$PROGRAM" "$example" --cap 1 --tries 64 | diff out -
+expect_exit 0 "$PROGRAM" "$example" --cap 1 --tries 1
+if "$PROGRAM" "$example" --cap 1 | cmp -s out -; then
+  echo "--tries made no difference"
+  exit 1
+fi
+
+# A report that can't be written mustn't look like a success.
+expect_exit 3 sh -c '"$0" "$1" --cap 1 > /dev/full' "$PROGRAM" "$example"
+expect_text err 'the output is incomplete'
+
 expect_exit 2 "$PROGRAM" missing --cap 1
 expect_text err 'no such file or folder'
 
