@@ -65,3 +65,9 @@ test "the formula for each segment agrees with adding up the path in 2 m steps" 
   turn = [(0.0, 0.0), (5000.0, 0.0), (5000.0, 1000.0)]
   expect sel(aircraft, turn, F64(x), F64(y)).is_near(expected, 0.05)
 }
+
+test "nobody is closer than 30 m" {
+  // The table's first piece falls by 15 dB for each tenfold distance, from 90 dB at 100 m.
+  expect sel(level_jet(each(0.1, 29.0, 30.0)), eastward, 1e5, 0.0).is_near(97.843, 0.001)
+  expect sel(level_jet(31.0), eastward, 1e5, 0.0).is_near(97.630, 0.001)
+}

@@ -42,3 +42,9 @@ test "an allocation that annoys more people is refused" {
   study = Study { ..town_and_village(), today: [[[50, 50]]] }
   expect approves(study, 100, [[[51, 49]]]) fails :more_annoyed
 }
+
+test "a rise may reach the cap, but not pass it by more than rounding" {
+  expect cap_breach([50.0, 40.0], [49.0, 43.0], 3) is none
+  expect cap_breach([50.0, 40.0], [49.0, 43.000000002], 3) == :rise(1)
+  expect cap_breach([50.0], [each(F64.infinity(), F64.infinity() * 0.0)], 100) == :rise(0)
+}

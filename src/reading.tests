@@ -77,3 +77,47 @@ test "today's traffic has to keep the runways' limits" {
   expect problem(files => files.traffic = files.traffic.replace("90", "231"))
     == `traffic.csv: in "calm", strip "09/27" has 241 flights, but room for 240`
 }
+
+test "a point is dropped only if it's less than 1 m from the one before" {
+  var files = town_and_village_files()
+  files.tracks += "east,09,3000.99,0\neast,09,3001,0\n"
+  expect read_study(files).tracks[0].route.map(point => point.x) == [0.0, 3000.0, 3001.0]
+}
+
+test "a track may start up to 20 degrees either side of its runway, even across north" {
+  // The tangent of 20 degrees is 0.36397.
+  runway = "36,b,0,0,{each(0, 360)},5,10\n"
+  side = each("-", "")
+  (across, is_allowed) = each((3639, true), (3640, false))
+  message = problem(files => {
+    files.runways += runway
+    files.tracks += "north,36,{side}{across},10000\n"
+  })
+
+  expect (message == "none") == is_allowed
+}
+
+test "an annoyance curve may be flat" {
+  expect problem(files => files.annoyance += "110,100\n") == "none"
+}
+
+test "a number outside its range is refused, and the message gives the range" {
+  expect problem(files => files.periods += "p,1,{each(-0.1, 360.1)},0,0\n")
+    == "periods.csv: wind_from_deg: must be 0 to 360, on line 3"
+  expect problem(files => files.periods += "p,1,0,{each(-0.1, 1000.1)},0\n")
+    == "periods.csv: wind_kt: must be 0 to 1,000, on line 3"
+  expect problem(files => files.periods += "p,1,0,0,{each(-0.1, 100.1)}\n")
+    == "periods.csv: penalty_db: must be 0 to 100, on line 3"
+  expect problem(files => files.annoyance += "110,100.1\n")
+    == "annoyance.csv: percent_annoyed: must be 0 to 100, on line 4"
+  expect problem(files => files.neighborhoods += "n,0,0,{each(-1, 1_000_000_001)}\n")
+    == "neighborhoods.csv: population: must be 0 to 1000000000, on line 4"
+}
+
+test "hours and rates have up to four decimals, and aren't rounded" {
+  expect problem(files => files.periods += "p,0.0001,0,0,0\n") == "none"
+  expect problem(files => files.periods += "p,1.00005,0,0,0\n").starts_with("periods.csv: hours:")
+  expect problem(files => files.runways += "r,b,0,0,0,5,0.0001\n") == "none"
+  expect problem(files => files.runways += "r,b,0,0,0,5,1.00005\n")
+    .starts_with("runways.csv: departures_per_hour:")
+}

@@ -51,3 +51,9 @@ test "mistakes in a noise table" {
   expect problem(climb, table_rows + "jet,90,1000,81\n")
     == "noise.csv: this thrust needs two or more distances, with none repeated, on line 2"
 }
+
+test "a speed of 1 is the lowest, and an SEL may stay the same with distance" {
+  expect problem(climb + "jet,3000,9,1,90\n", table_rows + "jet,90,2000,80\n") == "none"
+  expect problem(climb + "jet,3000,9,0.99,90\n", table_rows)
+    == "profiles.csv: only a profile's first speed may be below 1, on line 4"
+}

@@ -282,3 +282,23 @@ test "a place where nobody lives has a cap too" {
   study.neighborhoods[1].population = 0
   expect share_out(study, 3, 8).allocation == [[[81, 19]]]
 }
+
+test "an SEL has to be from -500 to 250 dB" {
+  // The town's SEL is 75 dB at thrust 50, and a dB more for each further 10.
+  (sel_db, is_allowed) = each((250.1, false), (249.9, true), (-499.9, true), (-500.1, false))
+  thrust = 50.0 + 10.0 * (sel_db - 75.0)
+  var study = town_and_village()
+  study = Study {
+    ..study,
+    tracks: [study.tracks[0]],
+    neighborhoods: [study.neighborhoods[0]],
+    today: [[[90]]],
+  }
+
+  study.fleet = [jet([(0.0, 1000.0, 160.0, thrust), (1000.0, 1000.0, 160.0, thrust)])]
+  if is_allowed {
+    expect share_out(study, 1, 1) succeeds
+  } else {
+    expect share_out(study, 1, 1) fails Mistake { .. }
+  }
+}

@@ -14,6 +14,7 @@ test "a wind is named for where it comes from" {
 test "a runway is open up to its tailwind limit, and no further" {
   eastward = town_and_village().runways[0]
   expect eastward.is_open(wind(270.0, 5.0)) and not eastward.is_open(wind(270.0, 5.001))
+  expect not eastward.is_open(wind(270.0, 5.000000002))
   expect eastward.is_open(wind(each(210.0, 330.0), 10.0))
   expect not eastward.is_open(wind(each(211.0, 329.0), 10.0))
   expect Runway { ..eastward, max_tailwind_kt: 0.0 }.is_open(wind(each(0.0, 180.0, 360.0), 30.0))
