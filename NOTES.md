@@ -21,7 +21,7 @@
 - A noise table that gets louder with distance is refused.
 - A track's first leg has to be within 20° of its runway's heading, so that it can't be judged by the wrong runway's tailwind. A point within 1 m of the one before is dropped.
 - A repeated name or traffic row is refused, and so are a study with no flights and an annoyance curve that falls.
-- A moved flight is put back on today's track if that, by itself, keeps the limits and annoys nobody more. If nothing kinder is found, the proposal is today's traffic.
+- A moved flight is put back on today's track if that, by itself, keeps the limits and annoys nobody more. Groups that can only go back by making room for each other stop after at most about 100,000 turns. If nothing kinder is found, the proposal is today's traffic.
 - The maps cover every neighborhood and runway, and are blank below 40 dB. Only the most populous neighborhood in a cell can get a letter, and the 26 most populous of those do.
 - A noise table is extrapolated beyond its thrusts and distances. The study is refused if that gives a neighborhood an SEL outside -500 to 250 dB.
 - Each number has a range that's far wider than a real airport needs, and the message for one outside it gives the range. Hours and hourly rates may have four decimals.

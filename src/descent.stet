@@ -52,12 +52,18 @@ fn best_count(most: Int, cost_of: fn(Int) -> F64) -> Int {
 // nearly always ends after a round or two.
 const max_rounds = 8
 
-// Makes a draft final. Afterward, no flight can go back to today's track for free.
+// Two groups of a billion flights could take turns for hours, a flight at a time. With `max_turns`,
+// this allows about 100,000 turns, which is enough for a busy track's flights in a year.
+const max_passes = 100
+
+// Makes a draft final. Afterward, no flight can go back to today's track for free, unless the
+// passes ran out.
 pub fn settle(problem: Problem, edit draft: Draft) {
-  _ = put_back(problem, edit draft)
+  var passes_left = max_passes
+  _ = put_back(problem, edit draft, edit passes_left)
   for _ in 0..max_rounds {
     descend(problem, edit draft)
-    if not put_back(problem, edit draft) { return }
+    if not put_back(problem, edit draft, edit passes_left) { return }
   }
 }
 
@@ -67,20 +73,23 @@ const max_turns = 1000
 // Returns flights to today's tracks wherever that annoys nobody more, and says whether there were
 // any. Where the annoyance curve is flat, a search can move them to no purpose, and some
 // neighborhood would lose for nothing.
-fn put_back(problem: Problem, edit draft: Draft) -> Bool {
+fn put_back(problem: Problem, edit draft: Draft, edit passes_left: Int) -> Bool {
   var has_moved = false
-  loop {
+  while passes_left > 0 {
     draft.recount(problem)
     var moves = ways_back(problem, draft)
     moves.retain(move => move_if_free(problem, edit draft, move))
-    if moves.is_empty() { return has_moved }
+    if moves.is_empty() { break }
     has_moved = true
+    passes_left -= 1
 
     // Groups can take many turns at making room for each other, so those that moved go first.
     for _ in 0..max_turns {
       moves.retain(move => move_if_free(problem, edit draft, move))
     }
   }
+
+  has_moved
 }
 
 // Returns the moves that would bring the draft closer to today's traffic.

@@ -1,7 +1,7 @@
 import ./exposure { Exposure }
 import ./plan { Cap }
-import ./samples { curve_through, jet, on_two_strips, town_and_village }
-import ./study { Allocation, Study }
+import ./samples { calm, curve_through, jet, on_two_strips, town_and_village }
+import ./study { Allocation, HourlyRate, Hours, Study }
 
 fn descended(study: Study, cap: Cap) -> Allocation {
   exposure = Exposure.of_neighborhoods(study)
@@ -35,14 +35,31 @@ test "the best count is found beyond a rise, and a tie moves nothing" {
   expect best_count(100, _ => 7.0) == 0
 }
 
-test "flights go back to today's tracks, even if they have to take turns" {
-  // The two types have changed places, and there's room for only one more flight on either strip.
-  var study = on_two_strips(300, 300.1)
-  study = Study { ..study, fleet: study.fleet + study.fleet, today: [[[0, 3000], [3000, 0]]] }
+// Settles a draft in which two types have changed places to no purpose. Each has 500 flights an
+// hour, which fills the first strip.
+fn settled_after_exchange(hours: Hours, second_strip_rate: HourlyRate) -> Allocation {
+  flights = 500 * hours.to_int(:down)
+  var study = on_two_strips(500, second_strip_rate)
+  study = Study {
+    ..study,
+    periods: [calm(hours)],
+    fleet: study.fleet + study.fleet,
+    today: [[[0, flights], [flights, 0]]],
+  }
+
   study.annoyance.percent_by_level = curve_through([(90.0, 0.0), (100.0, 10.0)])
   exposure = Exposure.of_neighborhoods(study)
   problem = Problem(study, exposure, 1)
-  var draft = Draft(problem, [[[3000, 0], [0, 3000]]])
+  var draft = Draft(problem, [[[flights, 0], [0, flights]]])
   settle(problem, edit draft)
-  expect draft.allocation == study.today
+  draft.allocation
+}
+
+// In both of these, there's room for just one more flight.
+test "flights go back to today's tracks, even if they have to take turns" {
+  expect settled_after_exchange(10, 500.1) == [[[0, 5000], [5000, 0]]]
+}
+
+test "millions of flights don't take turns for ever" {
+  expect settled_after_exchange(10_000, 500.0001) == [[[4_899_900, 100_100], [100_100, 4_899_900]]]
 }
