@@ -38,10 +38,22 @@ Levels are averaged over all the periods' hours, so **list the hours without fli
 **The allocation is the best that was found,** and a better one may exist, even at a tiny airport. On tiny airports that it wasn't tuned on, where every allocation can be tried, the search missed the best one once in 1,000 in the tests, and twice in 916 in a review, by up to 0.8%. More `--tries` can help. The example takes under a second. An airport with 24 periods, 30 aircraft types, 36 tracks and 2,000 neighborhoods takes about 45 seconds on four cores.
 
 ## What's proved, and what's tested
-These rules are checked on every run, and the check is proved to pass only an allocation that keeps them. If the search ever broke one, the program would stop and print no report.
+**Checked on every run.** The search isn't proved. Its answer goes through a check, which is proved to pass an allocation that keeps these rules, and no other. If the search ever broke one, the program would stop and print no report.
 - Each aircraft type has exactly as many whole flights in each period as it has today.
-- No strip has more departures in a period than its capacity.
+- Every runway belongs to a strip, and neither a strip nor a runway has more departures in a period than the strip's rate times the hours.
 - No flight uses a runway that's closed by its tailwind. Working out which are closed is only tested.
-- No neighborhood's level rises by more than the cap, and no more people are annoyed than today. Working out the levels and the annoyance is only tested.
+- No neighborhood's level rises by more than the cap, and no more people are annoyed than today. The levels that are compared are proved to be those at the study's own neighborhoods, for today's traffic and for the allocation. The acoustics, the adding up of flights into a level, and the count of people annoyed are only tested.
 
-Reading the files, the search, and the printed tables and maps are only tested. The tests compare levels with sums done by hand, and plans with a separate model of the rules. They compare the search with trying every allocation, on the 200 tiny airports that it was tuned on and on 1,000 others. test/large.py audits the built program's report on a large airport, and slow/largest.sh does so at the size above.
+**Proved.**
+- A study is only accepted if today's traffic keeps the capacities and uses no closed runway.
+- The search is given the study that was read, and the `--cap` and `--tries` from the command line.
+- A run that succeeds, other than for `--help`, prints the report and the maps of the plan that passed the check, and nothing else. Laying that plan out as tables and maps is only tested.
+- If a file can't be read or the study is refused, nothing goes to standard output and the exit code isn't 0.
+
+The proofs don't say that the program finishes, or that it never panics.
+
+**Only tested.** That's the rest: reading the files, the levels, how good the search is, and every printed figure.
+- test/audit.py takes only the proposed allocation from the built program's report. It works out the limits, levels, tables and maps again from the CSV files, by a model in Python, and compares them. The model shares no code with the program, but it follows the same acoustic method, so it can't show that the method is right.
+- That audit runs on the example, on 100 small random airports and on a large one. slow/largest.sh runs it at the size above. It checks every cell of the example's maps, and a sample of the others'.
+- On the small airports, moving any single flight mustn't help, and no moved flight may be free to go back.
+- The tests in src/ compare levels with sums done by hand. They compare the search with trying every allocation, on the 200 tiny airports that it was tuned on and on 1,000 others.
