@@ -141,22 +141,6 @@ proof fn strips_limit_runways(study: Study, allocation: Allocation) {
       by_aircraft.sum(by_track => on_runway(study, by_track, runway))
         <= by_aircraft.sum(by_track => on_strip(study, by_track, details.strip))
     }
-  } by {
-    runway_within_strip(study, by_aircraft, runway)
-  }
-}
-
-proof fn runway_within_strip(study: Study, by_aircraft: [List<Int>], runway: Int) {
-  require 0 <= runway < study.runways.size
-  require every by_track in by_aircraft {
-    every flights in by_track { flights >= 0 }
-  }
-
-  claim by_aircraft.sum(by_track => on_runway(study, by_track, runway))
-    <= by_aircraft.sum(by_track => on_strip(study, by_track, study.runways[runway].strip))
-
-  prove every by_track in by_aircraft {
-    on_runway(study, by_track, runway) <= on_strip(study, by_track, study.runways[runway].strip)
   }
 }
 
