@@ -62,8 +62,10 @@ fn main() -> u8 {
     last cli.read<Options>(_, _, _, _, _) returned parsed and identical(given, parsed)
   }
 
-  // A run that succeeds prints that text and nothing else.
-  claim if result == 0 and run called { last run returned text and io.printed() == text.bytes }
+  // Apart from --help, a run that succeeds prints the text from `run` and nothing else.
+  claim if result == 0 and cli.read<Options> never failed {
+    last run returned text and io.printed() == text.bytes
+  }
 
   // If there's no plan, nothing goes to standard output.
   claim if run failed { result != 0 and io.printed() == [] }
