@@ -221,6 +221,11 @@ test "on the tiny airports that it was tuned on, the search finds the best of al
   }
 }
 
+test "the search finds an allocation that's several single flights away" {
+  (found, lowest) = found_and_lowest(each(3742, 5793))
+  expect found.is_near(lowest, 1e-6)
+}
+
 // Don't tune the search on these, or they'll say nothing about other airports. It misses the best
 // allocation for seed 866, by 0.14%. Elsewhere it has missed 2 in 916, by up to 0.8%.
 test "on other tiny airports, the search seldom misses the best allocation, and never by much" {
