@@ -170,7 +170,7 @@ test "a plan keeps every rule, and moving one more flight wouldn't help" (
   set_time_limit(120s)
   study = random_study(seed, 2, 40)
   model = Model(study)
-  plan = share_out(study, limit.cap, 2)
+  plan = share_out(study, limit.cap, each(2, 4))
   annoyed = model.annoyed(plan.allocation)
   expect model.allows(plan.allocation, limit.db)
   expect annoyed <= model.annoyed(study.today)
@@ -226,18 +226,13 @@ test "the search finds an allocation that's several single flights away" {
   expect found.is_near(lowest, 1e-6)
 }
 
-// Don't tune the search on these, or they'll say nothing about other airports. It misses the best
-// allocation for seed 866, by 0.14%. Elsewhere it has missed 2 in 916, by up to 0.8%.
-test "on other tiny airports, the search seldom misses the best allocation, and never by much" {
+// Don't tune the search on these, or they'll say nothing about other airports.
+test "on other tiny airports, the search finds the best of all allocations too" {
   set_time_limit(300s)
-  var misses = 0
   for seed in 200..1200 {
     (found, lowest) = found_and_lowest(seed)
-    expect lowest - 1e-6 <= found <= 1.01 * lowest
-    if found > lowest + 1e-6 { misses += 1 }
+    expect found.is_near(lowest, 1e-6)
   }
-
-  expect misses <= 3
 }
 
 test "over many airports, twice the tries find something kinder" {
