@@ -9,6 +9,7 @@ import ./plan { Cap, Plan, approve, keeps_capacities, keeps_tailwinds }
 import ./sheet { Mistake }
 import ./study { Allocation, Study }
 import ./tolls { relax }
+import ./wander { wander }
 
 pub type Tries = Int where 1 <= it <= 1_000_000
 
@@ -63,7 +64,8 @@ fn propose(problem: Problem, tries: Tries) -> Allocation {
 const batch_size = 4
 
 // The first try follows the true gradient. The others begin with distorted prices, and every second
-// one with scattered flights too, which leads them to other minima.
+// one with scattered flights too, which leads them to other minima. One in each batch ends by
+// wandering.
 fn try_from(problem: Problem, best: Draft, number: Int) -> Draft {
   var rng = random.stream(1, number), start = copy best
   if number % 2 == 1 { scatter(problem, edit start, edit rng) }
@@ -77,7 +79,7 @@ fn try_from(problem: Problem, best: Draft, number: Int) -> Draft {
   var draft = if skips_tolls { start } else { relax(problem, start, prices, span_db) else best }
   descend(problem, edit draft)
   draft.recount(problem)
-  draft
+  if number % 4 == 2 { wander(problem, draft, edit rng) } else { draft }
 }
 
 // Sends groups of flights to random tracks, whatever the cap. Half the time, flights of a random
