@@ -71,3 +71,9 @@ test "nobody is closer than 30 m" {
   expect sel(level_jet(each(0.1, 29.0, 30.0)), eastward, 1e5, 0.0).is_near(97.843, 0.001)
   expect sel(level_jet(31.0), eastward, 1e5, 0.0).is_near(97.630, 0.001)
 }
+
+test "a track is as loud with a point every 100 m along the runway as without" {
+  dotted = List.filled_by(31, i => (100.0 * F64(i), 0.0))
+  (x, y) = each((-600.0, 0.0), (0.0, 400.0))
+  expect sel(climbing_jet(), dotted, x, y).is_near(sel(climbing_jet(), eastward, x, y), 0.001)
+}
