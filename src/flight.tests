@@ -39,31 +39,78 @@ test "a climb is heard in line with the runway, ahead and behind, and fades with
   expect behind[0] > behind[1] > behind[2] > behind[3]
 }
 
+// A flight that goes east for 5 km and then north, and speeds up steadily between its profile's
+// points. Returns where it is, its speed and its thrust.
+fn turning_state(aircraft: Aircraft, flown: F64) -> (Vector, F64, F64) {
+  from = aircraft.profile.last_where(point => point.distance_m <= flown) else panic("one is at 0")
+  to = aircraft.profile.first_where(point => point.distance_m > flown)
+    else ProfilePoint { ..from, distance_m: F64.infinity() }
+  part = (flown - from.distance_m) / (to.distance_m - from.distance_m)
+  height = from.height_m * (1.0 - part) + to.height_m * part
+  (
+    Vector { x: min(flown, 5000.0), y: max(flown - 5000.0, 0.0), z: height },
+    (from.speed_kt.powi(2) * (1.0 - part) + to.speed_kt.powi(2) * part).sqrt(),
+    from.thrust * (1.0 - part) + to.thrust * part,
+  )
+}
+
+const turn = [(0.0, 0.0), (5000.0, 0.0), (5000.0, 1000.0)]
+
+// Returns that flight's SEL, by adding up its path 2 m at a time.
+fn added_up_sel(aircraft: Aircraft, x: F64, y: F64) -> F64 {
+  var moments = List<(F64, F64)>(), nearest = (F64.infinity(), 0.0, 0.0), flown = 0.0
+  while flown < 1e6 {
+    step = if flown < 30000.0 { 2.0 } else { flown / 100.0 }
+    (from, from_speed, _) = turning_state(aircraft, flown)
+    (to, to_speed, _) = turning_state(aircraft, flown + step)
+    (middle, _, thrust) = turning_state(aircraft, flown + step / 2.0)
+    (travel, line) = (to.minus(from), middle.minus(Vector { x, y, z: 0.0 }))
+    (length, range) = (travel.dot(travel).sqrt(), line.dot(line).sqrt())
+    if range < nearest.0 { nearest = (range, line.x.hypot(line.y), line.z) }
+
+    // Nobody is closer than 30 m to the line of flight.
+    squared = max(range.powi(2), (line.dot(travel) / length).powi(2) + 900.0)
+    moments.push((length * 320.0 / (from_speed + to_speed) / squared.powi(2), thrust))
+    flown += step
+  }
+
+  distance = max(nearest.0, 30.0)
+  sum = moments.sum(((weight, thrust)) => {
+    weight * 10.0.pow(table_sel(aircraft.noise, thrust, distance.log10()) / 10.0)
+  })
+
+  10.0 * (sum * distance.powi(3) * 2.0 / pi).log10() - lateral_attenuation_db(nearest.1, nearest.2)
+}
+
 type Coordinate = Int where -20_000 <= it <= 20_000
+type Nearby = Int where -3000 <= it <= 3000
 
 test "the formula for each segment agrees with adding up the path in 2 m steps" (
   x: Coordinate,
   y: Coordinate,
 ) {
-  // The path climbs 1 in 10 from a height of 100 m to 2,100 m, and turns north after 5 km.
+  // The path climbs 1 in 10 from a height of 100 m to 2,100 m.
   aircraft = jet([(0.0, 100.0, 160.0, 50.0), (20000.0, 2100.0, 160.0, 50.0)])
-  var sum = 0.0, nearest = (F64.infinity(), 0.0, 0.0), flown = 0.0
-  while flown < 1e6 {
-    step = if flown < 30000.0 { 2.0 } else { flown / 100.0 }
-    middle = flown + step / 2.0
-    ground = (min(middle, 5000.0) - F64(x)).hypot(max(middle - 5000.0, 0.0) - F64(y))
-    height = 100.0 + min(middle, 20000.0) / 10.0
-    range = ground.hypot(height)
-    if range < nearest.0 { nearest = (range, ground, height) }
-    sum += (if middle < 20000.0 { step.hypot(step / 10.0) } else { step }) / range.powi(4)
-    flown += step
-  }
+  expect sel(aircraft, turn, F64(x), F64(y)).is_near(added_up_sel(aircraft, F64(x), F64(y)), 0.05)
+}
 
-  expected = table_sel(aircraft.noise, 50.0, nearest.0.log10())
-    + 10.0 * (sum * nearest.0.powi(3) * 2.0 / pi).log10()
-    - lateral_attenuation_db(nearest.1, nearest.2)
-  turn = [(0.0, 0.0), (5000.0, 0.0), (5000.0, 1000.0)]
-  expect sel(aircraft, turn, F64(x), F64(y)).is_near(expected, 0.05)
+test "so does a takeoff from rest, whose speed and thrust change" (x: Nearby, y: Nearby) {
+  expected = added_up_sel(climbing_jet(), F64(x), F64(y))
+  expect sel(climbing_jet(), turn, F64(x), F64(y)).is_near(expected, 0.1)
+}
+
+test "a flight's sound depends on its path, and not on which points of it are listed" (
+  x: Nearby,
+  y: Nearby,
+  listed_m: List<u16>,
+) {
+  corners = Set.of(listed_m + [0, 5000, 6000]).keys().sorted().map(flown => {
+    (place, _, _) = turning_state(climbing_jet(), F64(flown))
+    (place.x, place.y)
+  })
+
+  expected = sel(climbing_jet(), turn, F64(x), F64(y))
+  expect sel(climbing_jet(), corners, F64(x), F64(y)).is_near(expected, 0.001)
 }
 
 test "nobody is closer than 30 m" {
