@@ -8,8 +8,8 @@ Shares an airport's departures among its runways and tracks so that fewer people
 example/ is a made-up airport. Its report begins:
 
     == Summary ==
-    Departures      102,240 in 8,760 hours, with 58,945 moved
-    Highly annoyed  25,494.4 people today, 22,004.2 as proposed (-13.7%)
+    Departures      102,240 in 8,760 hours, with 58,349 moved
+    Highly annoyed  25,469.3 people today, 22,006.5 as proposed (-13.6%)
     Largest rise    3.00 dB, with a cap of 3.00 dB
 
 `--cap` is in dB, with up to two decimals. `--tries N` sets how many times to search. The same study and options always give the same report. The exit code is 1 for a mistake in the study, 2 for a wrong option or a file that can't be read, and 3 if output was lost.
@@ -21,7 +21,7 @@ A study is a folder of eight CSV files in UTF-8. Columns may be in any order, an
 |-|-|-|
 | runways.csv | runway, strip, x_m, y_m, heading_deg, max_tailwind_kt, departures_per_hour | One direction of a strip, and where its takeoff roll starts. Runways on the same strip share one capacity. |
 | tracks.csv | track, runway, x_m, y_m | The next point of a track, after the start of the roll. A track goes straight on past its last point. |
-| profiles.csv | aircraft, distance_m, height_m, speed_kt, thrust | The next point of a type's climb, from distance 0. The last point is held from there on. |
+| profiles.csv | aircraft, distance_m, height_m, speed_kt, thrust | The next point of a type's climb, from distance 0. It speeds up steadily between points, and the last is held from there on. |
 | noise.csv | aircraft, thrust, distance_m, sel_db | The sound exposure level (SEL) of a straight flyover at 160 kt. Thrust is in any unit, the same as in the profile. |
 | neighborhoods.csv | neighborhood, x_m, y_m, population | A neighborhood, as a single point. |
 | periods.csv | period, hours, wind_from_deg, wind_kt, penalty_db | One time of day in one wind, such as westerly nights, and how many of the study's hours it takes. |

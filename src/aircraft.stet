@@ -9,19 +9,51 @@ pub data ProfilePoint { distance_m: F64, height_m: F64, speed_kt: F64, thrust: F
 // The points start at distance 0, and are in order.
 pub type Profile = List<ProfilePoint> where it.size >= 2
 
-// Beyond its last point, a profile keeps that point's height, speed and thrust.
+// Returns the index of the last point that the flight has reached at this distance.
+pub fn point_before(profile: Profile, distance_m: F64) -> Size {
+  profile[1..].partition_point(point => point.distance_m <= distance_m)
+}
+
+// Between two points the acceleration is steady, so it's the square of the speed that's
+// interpolated. Beyond its last point, a profile keeps that point's height, speed and thrust.
 pub fn profile_at(profile: Profile, distance_m: F64) -> ProfilePoint {
-  next = profile[1..].partition_point(point => point.distance_m <= distance_m) + 1
-  before = profile[next - 1]
-  after = profile.get(next) else return ProfilePoint { ..before, distance_m }
+  at = point_before(profile, distance_m)
+  before = profile[at]
+  after = profile.get(at + 1) else return ProfilePoint { ..before, distance_m }
   part = (distance_m - before.distance_m) / (after.distance_m - before.distance_m)
   ProfilePoint {
     distance_m,
     height_m: before.height_m + (after.height_m - before.height_m) * part,
-    speed_kt: before.speed_kt + (after.speed_kt - before.speed_kt) * part,
+    speed_kt: (before.speed_kt.powi(2) * (1.0 - part) + after.speed_kt.powi(2) * part).sqrt(),
     thrust: before.thrust + (after.thrust - before.thrust) * part,
   }
 }
+
+// Returns the same climb, with points added so that little changes from each to the next.
+pub fn in_short_steps(profile: Profile) -> Profile {
+  var points: List<ProfilePoint> = [profile[0]]
+  for i in 1..profile.size { add_steps(profile, profile[i - 1], profile[i], edit points) }
+  points
+}
+
+// Adds the points after `first`, up to `last`, by halving the way between them.
+fn add_steps(
+  profile: Profile,
+  first: ProfilePoint,
+  last: ProfilePoint,
+  edit points: List<ProfilePoint>,
+) {
+  if is_short_step(first, last) { return points.push(last) }
+  middle = profile_at(profile, (first.distance_m + last.distance_m) / 2.0)
+  add_steps(profile, first, middle, edit points)
+  add_steps(profile, middle, last, edit points)
+}
+
+fn is_short_step(first: ProfilePoint, last: ProfilePoint) -> Bool {
+  last.distance_m - first.distance_m <= 1.0 or are_close(first.speed_kt, last.speed_kt)
+}
+
+fn are_close(a: F64, b: F64) -> Bool { max(a, b) <= 1.5 * min(a, b) }
 
 // Noise tables are for a straight, level flyover at this speed.
 pub const reference_speed_kt = 160.0

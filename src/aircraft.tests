@@ -4,8 +4,9 @@ test "a profile is interpolated, and holds its last point" {
   profile = climbing_jet().profile
   expect profile_at(profile, 0.0) == profile[0]
   expect profile_at(profile, 2000.0) == profile[1]
+  expect profile_at(profile, 500.0).speed_kt == 80.0
   expect profile_at(profile, 7000.0)
-    == ProfilePoint { distance_m: 7000.0, height_m: 500.0, speed_kt: 180.0, thrust: 95.0 }
+    == ProfilePoint { distance_m: 7000.0, height_m: 500.0, speed_kt: 33_600.0.sqrt(), thrust: 95.0 }
   expect profile_at(profile, 90000.0) == ProfilePoint { ..profile[2], distance_m: 90000.0 }
 }
 

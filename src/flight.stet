@@ -1,12 +1,15 @@
 // The sound that one departure leaves at a point on the ground.
 //
 // A noise table gives the SEL of an endless, straight flyover. So a flight's SEL is the table's, at
-// the flight's closest approach, corrected for the shape of the real path. Each straight segment
-// adds the share of such a flyover's energy that it would give if intensity fell with the fourth
-// power of distance, at its own thrust and speed. Under a straight path the shares add up to 1, and
-// inside a turn they add up to more.
+// the flight's closest approach, corrected for the shape of the real path. Each short step of the
+// climb adds the share of such a flyover's energy that it would give if intensity fell with the
+// fourth power of distance, at its own thrust and speed. Under a straight path the shares add up to
+// 1, and inside a turn they add up to more.
 import math { pi }
-import ./aircraft { Aircraft, ProfilePoint, profile_at, reference_speed_kt, table_sel }
+import ./aircraft {
+  Aircraft, Profile, ProfilePoint, in_short_steps, point_before, profile_at, reference_speed_kt,
+  table_sel,
+}
 
 // A place on flat ground, in meters east and north of any origin.
 pub data Point { x: F64, y: F64 }
@@ -35,6 +38,7 @@ fn Vector.times(self, scale: F64) -> Vector {
 
 fn Vector.dot(self, other: Vector) -> F64 { @x * other.x + @y * other.y + @z * other.z }
 
+// A straight piece of the path.
 data Segment {
   start: Vector,
   direction: Vector,
@@ -43,21 +47,33 @@ data Segment {
   last: ProfilePoint,
 }
 
-// One aircraft type on one track.
-pub type Flight { aircraft: read Aircraft, segments: List<Segment> }
+// One short step of a climb, which the route's corners may cut into segments. It's heard as a
+// whole, so that a track's sound doesn't depend on how many points it was drawn with.
+type Step { segments: List<Segment> }
 
-// Cuts the path into straight segments, at each corner of the route and each point of the profile.
+// One aircraft type on one track.
+pub type Flight { aircraft: read Aircraft, steps: List<Step> }
+
 pub fn Flight.new(aircraft: read Aircraft, route: Route) -> Flight {
+  profile = in_short_steps(aircraft.profile)
+  steps = segments_of(profile, route)
+    .chunks_by(segment => point_before(profile, segment.first.distance_m))
+    .map(segments => Step { segments: copy segments })
+  Flight { aircraft, steps }
+}
+
+// Cuts the path at each corner of the route and each point of the profile.
+fn segments_of(profile: Profile, route: Route) -> List<Segment> {
   var segments = List<Segment>(), leg_start = 0.0
   for leg in 1..route.size {
     (from, to) = (route[leg - 1], route[leg])
     length = from.distance_to(to)
     heading = Vector { x: (to.x - from.x) / length, y: (to.y - from.y) / length, z: 0.0 }
     leg_end = leg_start + length + (if leg == route.size - 1 { run_out_m } else { 0.0 })
-    inside = aircraft.profile.filter(point => leg_start < point.distance_m < leg_end)
+    inside = profile.filter(point => leg_start < point.distance_m < leg_end)
 
-    var first = profile_at(aircraft.profile, leg_start)
-    for last in inside + [profile_at(aircraft.profile, leg_end)] {
+    var first = profile_at(profile, leg_start)
+    for last in inside + [profile_at(profile, leg_end)] {
       offset = heading.times(first.distance_m - leg_start)
       start = Vector { x: from.x + offset.x, y: from.y + offset.y, z: first.height_m }
       run = heading.times(last.distance_m - first.distance_m)
@@ -79,7 +95,7 @@ pub fn Flight.new(aircraft: read Aircraft, route: Route) -> Flight {
     leg_start = leg_end
   }
 
-  Flight { aircraft, segments }
+  segments
 }
 
 // Returns the sound exposure at a place as an energy, which is 10^(SEL / 10).
@@ -90,17 +106,11 @@ pub fn Flight.energy_at(self, place: Point) -> F64 {
   log_distance = distance.log10()
 
   var energy = 0.0
-  for segment in @segments {
-    offset = listener.minus(segment.start)
-    along = offset.dot(segment.direction)
-    aside = offset.minus(segment.direction.times(along))
-    side = max(aside.dot(aside).sqrt(), min_distance_m)
-    share = flyover_share(side / distance, -along / distance, (segment.length - along) / distance)
-
-    part = (along / segment.length).clamp(0.0, 1.0)
-    thrust = segment.first.thrust + (segment.last.thrust - segment.first.thrust) * part
-    duration = reference_speed_kt / segment.speed_kt(part)
-    energy += share * duration * energy_of(table_sel(@aircraft.noise, thrust, log_distance))
+  for step in @steps {
+    (share, flown_m) = step.heard_by(listener, distance) else continue
+    state = profile_at(@aircraft.profile, flown_m)
+    duration = reference_speed_kt / (step.speed_from_rest_kt() else state.speed_kt)
+    energy += share * duration * energy_of(table_sel(@aircraft.noise, state.thrust, log_distance))
   }
 
   energy * energy_of(-lateral_attenuation_db(closest.x.hypot(closest.y), closest.z.abs()))
@@ -109,21 +119,44 @@ pub fn Flight.energy_at(self, place: Point) -> F64 {
 // Returns the line from the nearest point of the path to the listener.
 fn Flight.closest_approach(self, listener: Vector) -> Vector {
   var closest = Vector { x: F64.infinity(), y: 0.0, z: 0.0 }
-  for segment in @segments {
-    offset = listener.minus(segment.start)
-    along = offset.dot(segment.direction).clamp(0.0, segment.length)
-    line = offset.minus(segment.direction.times(along))
-    if line.dot(line) < closest.dot(closest) { closest = line }
+  for step in @steps {
+    for segment in step.segments {
+      offset = listener.minus(segment.start)
+      along = offset.dot(segment.direction).clamp(0.0, segment.length)
+      line = offset.minus(segment.direction.times(along))
+      if line.dot(line) < closest.dot(closest) { closest = line }
+    }
   }
 
   closest
 }
 
-// Returns the speed at a part of the way along. The roll starts from rest, where the sound would
-// last forever, so on the ground it's the segment's mean speed.
-fn Segment.speed_kt(self, part: F64) -> F64 {
-  is_rolling = @first.height_m == 0.0 and @last.height_m == 0.0 or @first.speed_kt == 0.0
-  @first.speed_kt + (@last.speed_kt - @first.speed_kt) * (if is_rolling { 0.5 } else { part })
+// Returns the step's share of a flyover at this distance, and how far along the track that sound
+// comes from, on average. It's none if the share is too small to tell from rounding.
+fn Step.heard_by(self, listener: Vector, distance: F64) -> (F64, F64)? {
+  var total = 0.0, moment = 0.0
+  for segment in @segments {
+    offset = listener.minus(segment.start)
+    along = offset.dot(segment.direction)
+    aside = offset.minus(segment.direction.times(along))
+    side = max(aside.dot(aside).sqrt(), min_distance_m) / distance
+    (from, to) = (-along / distance, (segment.length - along) / distance)
+    share = flyover_share(side, from, to)
+    if share <= 0.0 { continue }
+
+    center = along + distance * flyover_moment(side, from, to) / share
+    part = (center / segment.length).clamp(0.0, 1.0)
+    total += share
+    moment += share * (segment.first.distance_m * (1.0 - part) + segment.last.distance_m * part)
+  }
+
+  if total > 0.0 { (total, moment / total) } else { none }
+}
+
+// At rest the sound would last forever, so a step from there goes at its mean speed.
+fn Step.speed_from_rest_kt(self) -> F64? {
+  (first, last) = (@segments[0].first, @segments[@segments.size - 1].last)
+  if first.speed_kt < 1.0 { (first.speed_kt + last.speed_kt) / 2.0 } else { none }
 }
 
 // Integrates 1 / (side² + s²)² over s, from `from` to `to`, and scales it so that an endless line
@@ -133,6 +166,11 @@ fn flyover_share(side: F64, from: F64, to: F64) -> F64 {
   if side < 0.001 * max(from, -to) { return (from.powi(-3) - to.powi(-3)) / 3.0 * (2.0 / pi) }
   (a, b) = (from / side, to / side)
   (b / (1.0 + b * b) + b.atan() - a / (1.0 + a * a) - a.atan()) / (pi * side * side * side)
+}
+
+// Integrates s / (side² + s²)² over s, on the same scale.
+fn flyover_moment(side: F64, from: F64, to: F64) -> F64 {
+  (to - from) * (to + from) / (pi * (side * side + from * from) * (side * side + to * to))
 }
 
 // The ground absorbs sound that skims it on the way from a low aircraft. This is the formula of

@@ -5,11 +5,13 @@ allocation is a Counter of flights by (period, aircraft, track).
 """
 import csv
 import math
-from collections import Counter
+from collections import Counter, namedtuple
 from fractions import Fraction
 
 NAME_COLUMNS = {"runway", "strip", "track", "aircraft", "neighborhood", "period"}
 EXACT_COLUMNS = {"hours": Fraction, "departures_per_hour": Fraction, "flights": int, "population": int}
+
+State = namedtuple("State", "flown height speed thrust")
 
 
 def read_rows(folder, name):
@@ -68,34 +70,56 @@ class Flight:
         for leg in zip(route, route[1:]):
             corners.append(corners[-1] + math.dist(*leg))
 
-        def state(flown):
-            x, y = (on_line(list(zip(corners, axis)), flown) for axis in zip(*route))
-            held = min(flown, profile[-1]["distance_m"])
-            height, speed, thrust = (
-                on_line([(row["distance_m"], row[column]) for row in profile], held)
-                for column in ["height_m", "speed_kt", "thrust"])
-            return (x, y, height), speed, thrust
+        climb = [[(row["distance_m"], row[column] ** power) for row in profile]
+                 for column, power in [("height_m", 1), ("speed_kt", 2), ("thrust", 1)]]
+        marks = [row["distance_m"] for row in profile]
 
-        cuts = {*corners[:-1], *(row["distance_m"] for row in profile), corners[-1] + 1e7}
-        states = [state(flown) for flown in sorted(cuts)]
-        self.segments = list(zip(states, states[1:]))
+        def state(flown):
+            height, speed_squared, thrust = (on_line(line, min(flown, marks[-1])) for line in climb)
+            return State(flown, height, math.sqrt(speed_squared), thrust)
+
+        def segment(flown0, flown1):
+            start, end = ([on_line(list(zip(corners, axis)), flown) for axis in zip(*route)]
+                          + [state(flown).height] for flown in [flown0, flown1])
+            length = math.dist(start, end)
+            direction = [(b - a) / length for a, b in zip(start, end)]
+            return *start, *direction, length, flown0, (flown1 - flown0) / length
+
+        def steps(first, last):
+            """Halves a part of the climb until little changes in each step."""
+            slow, fast = sorted([first.speed, last.speed])
+            if last.flown - first.flown > 1 and fast > 1.5 * slow:
+                middle = state((first.flown + last.flown) / 2)
+                return steps(first, middle) + steps(middle, last)
+            turns = [flown for flown in corners[1:-1] if first.flown < flown < last.flown]
+            cuts = [first.flown, *turns, last.flown]
+            return [(first, last, list(map(segment, cuts, cuts[1:])))]
+
+        states = [state(flown) for flown in marks + [corners[-1] + 1e7]]
+        self.steps = [step for stage in zip(states, states[1:]) for step in steps(*stage)]
 
     def energy_at(self, place):
         """Returns 10^(SEL / 10)."""
         nearest, passes = (math.inf,), []
-        for (start, speed0, thrust0), (end, speed1, thrust1) in self.segments:
-            length = math.dist(start, end)
-            dx, dy, dz = end[0] - start[0], end[1] - start[1], end[2] - start[2]
-            x, y, z = start[0] - place[0], start[1] - place[1], start[2]
-            foot = -(x * dx + y * dy + z * dz) / length ** 2
-            side = max(math.hypot(x + foot * dx, y + foot * dy, z + foot * dz), 30)
-            part = min(max(foot, 0), 1)
-            ground, height = math.hypot(x + part * dx, y + part * dy), z + part * dz
-            nearest = min(nearest, (math.hypot(ground, height), ground, height))
-            is_rolling = speed0 == 0 or start[2] == end[2] == 0
-            speed = speed0 + (speed1 - speed0) * (0.5 if is_rolling else part)
-            integral = flyover_integral(side, -foot * length, (1 - foot) * length)
-            passes.append((integral * 160 / speed, thrust0 + (thrust1 - thrust0) * part))
+        for first, last, segments in self.steps:
+            integral = moment = 0
+            for x, y, z, dx, dy, dz, length, flown, flown_per_meter in segments:
+                x, y = x - place[0], y - place[1]
+                foot = -(x * dx + y * dy + z * dz)
+                side = max(math.hypot(x + foot * dx, y + foot * dy, z + foot * dz), 30)
+                along = min(max(foot, 0), length)
+                ground, height = math.hypot(x + along * dx, y + along * dy), z + along * dz
+                nearest = min(nearest, (math.hypot(ground, height), ground, height))
+                weight = flyover_integral(side, -foot, length - foot)
+                lever = (1 / (side ** 2 + foot ** 2) - 1 / (side ** 2 + (length - foot) ** 2)) / 2
+                integral += weight
+                moment += weight * flown + (weight * foot + lever) * flown_per_meter
+
+            # A step is heard at the center of its sound, which rounding can push past its ends.
+            part = min(max((moment / integral - first.flown) / (last.flown - first.flown), 0), 1)
+            speed = ((first.speed + last.speed) / 2 if first.speed < 1
+                     else math.sqrt(first.speed ** 2 + (last.speed ** 2 - first.speed ** 2) * part))
+            passes.append((integral * 160 / speed, first.thrust + (last.thrust - first.thrust) * part))
 
         distance = max(nearest[0], 30)
         sels = [(thrust, on_line(curve, math.log10(distance))) for thrust, curve in self.noise]
