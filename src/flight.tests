@@ -124,3 +124,10 @@ test "a track is as loud with a point every 100 m along the runway as without" {
   (x, y) = each((-600.0, 0.0), (0.0, 400.0))
   expect sel(climbing_jet(), dotted, x, y).is_near(sel(climbing_jet(), eastward, x, y), 0.001)
 }
+
+test "a flight that turns back overhead is about as loud on each side of a street" {
+  // The roll is nearer to the first place, and the flight's return is nearer to the second.
+  turning_back = [(0.0, 0.0), (5000.0, 0.0), (5000.0, 3000.0), (0.0, 3000.0)]
+  levels = [1660.0, 1680.0].map(y => sel(climbing_jet(), turning_back, 1000.0, y))
+  expect levels[0].is_near(levels[1], 0.5)
+}
