@@ -1,3 +1,4 @@
+import random
 import ./samples { climbing_jet, jet }
 
 fn sel(aircraft: Aircraft, corners: [(F64, F64)], x: F64, y: F64) -> F64 {
@@ -58,7 +59,7 @@ const turn = [(0.0, 0.0), (5000.0, 0.0), (5000.0, 1000.0)]
 
 // Returns that flight's SEL, by adding up its path 2 m at a time.
 fn added_up_sel(aircraft: Aircraft, x: F64, y: F64) -> F64 {
-  var moments = List<(F64, F64)>(), nearest = (F64.infinity(), 0.0, 0.0), flown = 0.0
+  var moments = List<(F64, F64, F64)>(), nearest = F64.infinity(), flown = 0.0
   while flown < 1e6 {
     step = if flown < 30000.0 { 2.0 } else { flown / 100.0 }
     (from, from_speed, _) = turning_state(aircraft, flown)
@@ -66,20 +67,23 @@ fn added_up_sel(aircraft: Aircraft, x: F64, y: F64) -> F64 {
     (middle, _, thrust) = turning_state(aircraft, flown + step / 2.0)
     (travel, line) = (to.minus(from), middle.minus(Vector { x, y, z: 0.0 }))
     (length, range) = (travel.dot(travel).sqrt(), line.dot(line).sqrt())
-    if range < nearest.0 { nearest = (range, line.x.hypot(line.y), line.z) }
+    nearest = min(nearest, range)
 
     // Nobody is closer than 30 m to the line of flight.
     squared = max(range.powi(2), (line.dot(travel) / length).powi(2) + 900.0)
-    moments.push((length * 320.0 / (from_speed + to_speed) / squared.powi(2), thrust))
+    moments.push((length * 320.0 / (from_speed + to_speed) / squared.powi(2), thrust, middle.z))
     flown += step
   }
 
-  distance = max(nearest.0, 30.0)
-  sum = moments.sum(((weight, thrust)) => {
-    weight * 10.0.pow(table_sel(aircraft.noise, thrust, distance.log10()) / 10.0)
+  // Each moment counts as part of a level flyover at its own height and thrust.
+  distance = max(nearest, 30.0)
+  sum = moments.sum(((weight, thrust, height)) => {
+    ground = max(nearest.powi(2) - height.powi(2), 0.0).sqrt()
+    level = table_sel(aircraft.noise, thrust, distance.log10())
+    weight * 10.0.pow((level - lateral_attenuation_db(ground, height)) / 10.0)
   })
 
-  10.0 * (sum * distance.powi(3) * 2.0 / pi).log10() - lateral_attenuation_db(nearest.1, nearest.2)
+  10.0 * (sum * distance.powi(3) * 2.0 / pi).log10()
 }
 
 type Coordinate = Int where -20_000 <= it <= 20_000
@@ -130,4 +134,18 @@ test "a flight that turns back overhead is about as loud on each side of a stree
   turning_back = [(0.0, 0.0), (5000.0, 0.0), (5000.0, 3000.0), (0.0, 3000.0)]
   levels = [1660.0, 1680.0].map(y => sel(climbing_jet(), turning_back, 1000.0, y))
   expect levels[0].is_near(levels[1], 0.5)
+}
+
+test "away from the aircraft, the level never jumps from one place to the next" (seed: Int) {
+  var rng = random.new(seed)
+  turns = List.filled_by(2, _ => Point { x: 8e3 * rng.float() - 4e3, y: 4e3 * rng.float() })
+  aircraft = climbing_jet()
+  flight = Flight(aircraft, [Point { x: 0.0, y: 0.0 }, Point { x: 3000.0, y: 0.0 }] + turns)
+
+  // This walks north from beside the runway, 4 m at a time.
+  x = 4000.0 * rng.float() - 1000.0
+  levels = List.filled_by(1000, i => decibels_of(flight.energy_at(Point { x, y: 4.0 * F64(i) })))
+  for i in 1..levels.size {
+    if levels[i] < 90.0 { expect levels[i].is_near(levels[i - 1], 0.5) }
+  }
 }
