@@ -8,8 +8,8 @@ Shares an airport's departures among its runways and tracks so that fewer people
 example/ is a made-up airport. Its report begins:
 
     == Summary ==
-    Departures      102,240 in 8,760 hours, with 58,349 moved
-    Highly annoyed  25,469.3 people today, 22,006.5 as proposed (-13.6%)
+    Departures      102,240 in 8,760 hours, with 75,233 moved
+    Highly annoyed  25,486.3 people today, 22,089.2 as proposed (-13.3%)
     Largest rise    3.00 dB, with a cap of 3.00 dB
 
 `--cap` is in dB, with up to two decimals. `--tries N` sets how many times to search. The same study and options always give the same report. The exit code is 1 for a mistake in the study, 2 for a wrong option or a file that can't be read, and 3 if output was lost.

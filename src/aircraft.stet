@@ -50,7 +50,12 @@ fn add_steps(
 }
 
 fn is_short_step(first: ProfilePoint, last: ProfilePoint) -> Bool {
-  last.distance_m - first.distance_m <= 1.0 or are_close(first.speed_kt, last.speed_kt)
+  if last.distance_m - first.distance_m <= 1.0 { return true }
+
+  // The ground absorbs less as a flight rises, most quickly at first. Without the 20 m, no height
+  // would be close to 0.
+  are_close(first.speed_kt, last.speed_kt)
+    and are_close(first.height_m + 20.0, last.height_m + 20.0)
 }
 
 fn are_close(a: F64, b: F64) -> Bool { max(a, b) <= 1.5 * min(a, b) }

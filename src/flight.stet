@@ -3,8 +3,8 @@
 // A noise table gives the SEL of an endless, straight flyover. So a flight's SEL is the table's, at
 // the flight's closest approach, corrected for the shape of the real path. Each short step of the
 // climb adds the share of such a flyover's energy that it would give if intensity fell with the
-// fourth power of distance, at its own thrust and speed. Under a straight path the shares add up to
-// 1, and inside a turn they add up to more.
+// fourth power of distance, at its own thrust, speed and height. Under a straight path the shares
+// add up to 1, and inside a turn they add up to more.
 import math { pi }
 import ./aircraft {
   Aircraft, Profile, ProfilePoint, in_short_steps, point_before, profile_at, reference_speed_kt,
@@ -102,7 +102,7 @@ fn segments_of(profile: Profile, route: Route) -> List<Segment> {
 pub fn Flight.energy_at(self, place: Point) -> F64 {
   listener = Vector { x: place.x, y: place.y, z: 0.0 }
   closest = @closest_approach(listener)
-  distance = max(closest.dot(closest).sqrt(), min_distance_m)
+  distance = max(closest, min_distance_m)
   log_distance = distance.log10()
 
   var energy = 0.0
@@ -110,25 +110,32 @@ pub fn Flight.energy_at(self, place: Point) -> F64 {
     (share, flown_m) = step.heard_by(listener, distance) else continue
     state = profile_at(@aircraft.profile, flown_m)
     duration = reference_speed_kt / (step.speed_from_rest_kt() else state.speed_kt)
-    energy += share * duration * energy_of(table_sel(@aircraft.noise, state.thrust, log_distance))
+    level = table_sel(@aircraft.noise, state.thrust, log_distance)
+      - lateral_attenuation_db(ground_distance(closest, state.height_m), state.height_m)
+    energy += share * duration * energy_of(level)
   }
 
-  energy * energy_of(-lateral_attenuation_db(closest.x.hypot(closest.y), closest.z.abs()))
+  energy
 }
 
-// Returns the line from the nearest point of the path to the listener.
-fn Flight.closest_approach(self, listener: Vector) -> Vector {
-  var closest = Vector { x: F64.infinity(), y: 0.0, z: 0.0 }
+// Returns the distance from the listener to the nearest point of the path.
+fn Flight.closest_approach(self, listener: Vector) -> F64 {
+  var squared = F64.infinity()
   for step in @steps {
     for segment in step.segments {
       offset = listener.minus(segment.start)
       along = offset.dot(segment.direction).clamp(0.0, segment.length)
       line = offset.minus(segment.direction.times(along))
-      if line.dot(line) < closest.dot(closest) { closest = line }
+      squared = min(squared, line.dot(line))
     }
   }
 
-  closest
+  squared.sqrt()
+}
+
+// Returns how far to the side a flyover at this distance and height is. A higher one is overhead.
+fn ground_distance(distance_m: F64, height_m: F64) -> F64 {
+  max(distance_m * distance_m - height_m * height_m, 0.0).sqrt()
 }
 
 // Returns the step's share of a flyover at this distance, and how far along the track that sound

@@ -10,5 +10,5 @@ audit(example, cap=0.25)
 
 # README.md shows these figures. A better search may lower the second.
 findings = audit(example, cap=3)
-assert round(findings.annoyed_today, 1) == 25_469.3, findings
-assert round(findings.annoyed_as_proposed, 1) <= 22_006.5, findings
+assert round(findings.annoyed_today, 1) == 25_486.3, findings
+assert round(findings.annoyed_as_proposed, 1) <= 22_089.2, findings

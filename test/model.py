@@ -52,8 +52,9 @@ def flyover_integral(side, start, end):
     return ((wide - math.sin(wide)) - (narrow - math.sin(narrow))) / (4 * side ** 3)
 
 
-def ground_loss_db(ground_m, height_m):
+def ground_loss_db(distance_m, height_m):
     """The lateral attenuation of SAE AIR 5662, without its term for the engines' mounting."""
+    ground_m = math.sqrt(max(distance_m ** 2 - height_m ** 2, 0))
     angle = math.degrees(math.atan2(height_m, ground_m))
     far_loss = 1.137 - 0.0229 * angle + 9.72 * math.exp(-0.142 * angle) if angle <= 50 else 0
     return far_loss * (1.089 * (1 - math.exp(-0.00274 * ground_m)) if ground_m <= 914 else 1)
@@ -88,7 +89,8 @@ class Flight:
         def steps(first, last):
             """Halves a part of the climb until little changes in each step."""
             slow, fast = sorted([first.speed, last.speed])
-            if last.flown - first.flown > 1 and fast > 1.5 * slow:
+            low, high = sorted([first.height + 20, last.height + 20])
+            if last.flown - first.flown > 1 and (fast > 1.5 * slow or high > 1.5 * low):
                 middle = state((first.flown + last.flown) / 2)
                 return steps(first, middle) + steps(middle, last)
             turns = [flown for flown in corners[1:-1] if first.flown < flown < last.flown]
@@ -100,7 +102,7 @@ class Flight:
 
     def energy_at(self, place):
         """Returns 10^(SEL / 10)."""
-        nearest, passes = (math.inf,), []
+        nearest, passes = math.inf, []
         for first, last, segments in self.steps:
             integral = moment = 0
             for x, y, z, dx, dy, dz, length, flown, flown_per_meter in segments:
@@ -108,8 +110,7 @@ class Flight:
                 foot = -(x * dx + y * dy + z * dz)
                 side = max(math.hypot(x + foot * dx, y + foot * dy, z + foot * dz), 30)
                 along = min(max(foot, 0), length)
-                ground, height = math.hypot(x + along * dx, y + along * dy), z + along * dz
-                nearest = min(nearest, (math.hypot(ground, height), ground, height))
+                nearest = min(nearest, math.hypot(x + along * dx, y + along * dy, z + along * dz))
                 weight = flyover_integral(side, -foot, length - foot)
                 lever = (1 / (side ** 2 + foot ** 2) - 1 / (side ** 2 + (length - foot) ** 2)) / 2
                 integral += weight
@@ -119,13 +120,15 @@ class Flight:
             part = min(max((moment / integral - first.flown) / (last.flown - first.flown), 0), 1)
             speed = ((first.speed + last.speed) / 2 if first.speed < 1
                      else math.sqrt(first.speed ** 2 + (last.speed ** 2 - first.speed ** 2) * part))
-            passes.append((integral * 160 / speed, first.thrust + (last.thrust - first.thrust) * part))
+            passes.append((integral * 160 / speed, first.thrust + (last.thrust - first.thrust) * part,
+                           first.height + (last.height - first.height) * part))
 
-        distance = max(nearest[0], 30)
+        distance = max(nearest, 30)
         sels = [(thrust, on_line(curve, math.log10(distance))) for thrust, curve in self.noise]
-        heard = sum(integral * 10 ** (on_line(sels, thrust) / 10) for integral, thrust in passes)
+        heard = sum(integral * 10 ** ((on_line(sels, thrust) - ground_loss_db(nearest, height)) / 10)
+                    for integral, thrust, height in passes)
         endless_flyover = math.pi / (2 * distance ** 3)
-        return heard / endless_flyover / 10 ** (ground_loss_db(*nearest[1:]) / 10)
+        return heard / endless_flyover
 
 
 class Study:
