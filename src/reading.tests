@@ -43,6 +43,20 @@ test "mistakes in runways and tracks" {
     == "tracks.csv: a track has to start within 20 degrees of its runway's heading, on line 4"
 }
 
+test "a track from the far end of the strip isn't taken for this runway's" {
+  // It starts where runway 27's roll does, which is straight ahead of runway 09.
+  expect problem(files => {
+    files.runways = files.runways.replace("27,09/27,0,0", "27,09/27,3000,0")
+    files.tracks += "back,09,3000,0\nback,09,-4000,0\n"
+  }) == "tracks.csv: a track can't turn by more than 160 degrees at one point, on line 5"
+}
+
+test "a track that was pasted twice isn't flown twice" {
+  rows = "turn,09,3000,0\nturn,09,5000,2000\nturn,09,3000,4000\n"
+  expect problem(files => files.tracks += rows + rows)
+    == "tracks.csv: a track can't come back to one of its own points, on line 7"
+}
+
 test "mistakes in periods, neighborhoods and the annoyance curve" {
   expect problem(files => files.periods += "calm,1,0,0,0\n")
     == `periods.csv: period "calm" is listed twice, on line 3`
