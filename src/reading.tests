@@ -1,3 +1,4 @@
+import random
 import ./samples { town_and_village, town_and_village_files }
 
 // Returns the message for the sample files after a change to them.
@@ -134,4 +135,39 @@ test "hours and rates have up to four decimals, and aren't rounded" {
   expect problem(files => files.runways += "r,b,0,0,0,5,0.0001\n") == "none"
   expect problem(files => files.runways += "r,b,0,0,0,5,1.00005\n")
     .starts_with("runways.csv: departures_per_hour:")
+}
+
+// Returns the points of a track that takes off to the west from x = 3,000 m. It lists at least one
+// place on the strip, stays on the centerline until it's past the end, and then turns.
+fn westbound_points(seed: Int) -> List<Point> {
+  var rng = random.new(seed)
+  on_strip = List.filled_by(1 + rng.below(3), _ => 3000.0 - 500.0 * F64(rng.below(6)))
+  var points = (on_strip.sorted().reversed() + [-1000.0]).map(x => Point { x, y: 0.0 })
+  var heading = 270.0
+  for _ in 0..rng.below(4) {
+    heading += 300.0 * rng.float() - 150.0
+    (from, angle) = (points[points.size - 1], heading.to_radians())
+    points.push(Point { x: from.x + 2000.0 * angle.sin(), y: from.y + 2000.0 * angle.cos() })
+  }
+
+  points
+}
+
+fn problem_with_track(runway: Str, points: [Point]) -> Text {
+  problem(files => {
+    files.runways = files.runways.replace("27,09/27,0,0", "27,09/27,3000,0")
+    for point in points { files.tracks += "new,{runway},{point.x},{point.y}\n" }
+  })
+}
+
+test "a track is accepted for the runway that it leaves by, and not for the opposite one" (
+  seed: Int,
+) {
+  expect problem_with_track("27", westbound_points(seed)) == "none"
+  expect problem_with_track("09", westbound_points(seed)) != "none"
+}
+
+test "a track is refused if any of its rows are pasted again at its end" (seed: Int, from: u8) {
+  points = westbound_points(seed)
+  expect problem_with_track("27", points + points[from % (points.size - 1)..]) != "none"
 }
