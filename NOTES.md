@@ -19,7 +19,8 @@
 - A rise or a tailwind that's exactly at its limit is allowed. Each comparison leaves a billionth of a dB or a knot for rounding.
 - An aircraft type with one thrust setting in its noise table may only use that thrust in its profile.
 - A noise table that gets louder with distance is refused.
-- A track's first leg has to be within 20° of its runway's heading, so that it can't be judged by the wrong runway's tailwind. A point within 1 m of the one before is dropped.
+- A track's first leg has to be within 20° of its runway's heading, and it can't turn by more than 160° at one point, so a U-turn takes two. That catches most tracks that name the wrong runway, but not a parallel runway's, nor one whose only point is on the strip.
+- A track's point within 1 m of the one before is dropped. One that repeats an earlier point is refused.
 - A repeated name or traffic row is refused, and so are a study with no flights and an annoyance curve that falls.
 - A moved flight is put back on today's track if that, by itself, keeps the limits and annoys nobody more. Groups that can only go back by making room for each other stop after at most about 100,000 turns. If nothing kinder is found, the proposal is today's traffic.
 - The maps cover every neighborhood and runway, and are blank below 40 dB. Only the most populous neighborhood in a cell can get a letter, and the 26 most populous of those do.

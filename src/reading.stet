@@ -5,7 +5,7 @@ import ./curve { Curve, Knot }
 import ./flight { Point }
 import ./plan
 import ./reading_fleet { Decibels, read_fleet }
-import ./sheet { Mistake, Name, Names }
+import ./sheet { Mistake, Name, Names, Source }
 import ./study { Allocation, HourlyRate, Hours, Neighborhood, Period, Runway, Strip, Study, Track }
 
 // The text of each file.
@@ -95,11 +95,11 @@ fn read_tracks(text: Str, runways: [Runway], runway_names: Names) -> (List<Track
     var route: List<Point> = [runways[runway].start]
     for (source, row) in rows {
       if row.runway != first.runway { fail source.mistake("a track can have only one runway") }
-      point = Point { x: row.x_m, y: row.y_m }
-      if point.distance_to(route[route.size - 1]) >= 1.0 { route.push(point) }
+      add_point(edit route, source, Point { x: row.x_m, y: row.y_m })
     }
 
-    if route.size < 2 or not is_ahead(runways[runway], route[1]) {
+    // A track that was given the wrong runway would be judged by the wrong tailwind.
+    if route.size < 2 or not is_ahead(route[0], runways[runway].heading_deg, route[1]) {
       fail first_source.mistake("a track has to start within 20 degrees of its runway's heading")
     }
 
@@ -109,10 +109,27 @@ fn read_tracks(text: Str, runways: [Runway], runway_names: Names) -> (List<Track
   (tracks, names)
 }
 
-// A track that was given the wrong runway would be judged by the wrong tailwind.
-fn is_ahead(runway: Runway, point: Point) -> Bool {
-  bearing = (point.x - runway.start.x).atan2(point.y - runway.start.y).to_degrees()
-  ((bearing - runway.heading_deg + 180.0).floor_mod(360.0) - 180.0).abs() <= 20.0
+fn add_point(edit route: List<Point>, source: Source, point: Point) {
+  last = route[route.size - 1]
+  if point.distance_to(last) < 1.0 { return }
+
+  // Rows that were pasted twice would be flown twice.
+  if route.has(point) {
+    fail source.mistake("a track can't come back to one of its own points")
+  }
+
+  // The opposite runway's track can start straight ahead, at the far end of the strip.
+  if route.size >= 2 and is_ahead(last, bearing(last, route[route.size - 2]), point) {
+    fail source.mistake("a track can't turn by more than 160 degrees at one point")
+  }
+
+  route.push(point)
+}
+
+fn bearing(from: Point, to: Point) -> F64 { (to.x - from.x).atan2(to.y - from.y).to_degrees() }
+
+fn is_ahead(from: Point, heading_deg: F64, point: Point) -> Bool {
+  ((bearing(from, point) - heading_deg + 180.0).floor_mod(360.0) - 180.0).abs() <= 20.0
 }
 
 fn read_periods(text: Str) -> (List<Period>, Names) {

@@ -112,6 +112,13 @@ test "a track may start up to 20 degrees either side of its runway, even across 
   expect (message == "none") == is_allowed
 }
 
+test "a track may turn by up to 160 degrees at a point, to either side" {
+  side = each("-", "")
+  (across, is_allowed) = each((3640, true), (3639, false))
+  expect (problem(files => files.tracks += "east,09,-7000,{side}{across}\n") == "none")
+    == is_allowed
+}
+
 test "an annoyance curve may be flat" {
   expect problem(files => files.annoyance += "110,100\n") == "none"
 }
