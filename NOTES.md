@@ -2,9 +2,12 @@
 
 ## Open questions about the spec
 - **A rise from what?** The spec names no starting point, so the traffic says which track each flight takes today, and rises are measured from that. If today's traffic already breaks a capacity or a tailwind limit, the study is refused, since it's no fair starting point.
-- **Which level is capped?** One level for each neighborhood: the average over all periods, with each period's penalty (Lden, if the penalties are 0, 5 and 10 dB). Its nights alone can get louder by more than the cap, if its days get quieter. The cap holds however quiet the neighborhood is, and even if nobody lives there.
+- **Which level is capped?** One level for each neighborhood: the average over all periods, with each period's penalty (Lden, if the penalties are 0, 5 and 10 dB). Its nights alone can get louder by more than the cap, if its days get quieter: in the example, by 5.6 dB with a cap of 0. The cap holds however quiet the neighborhood is, and even if nobody lives there.
 - **May any aircraft fly any track?** The spec gives no destinations, runway lengths or crosswind limits, so it may.
-- **Is a runway one direction or both?** The tailwind limit belongs to a direction. The capacity belongs to the strip, and its two directions share it.
+- **Is a runway one direction or both?** The tailwind limit belongs to a direction. The capacity belongs to the strip, and its two directions share it. Only the strip's name links them, so if it's spelled two ways, each direction gets the whole capacity.
+- **Is any gain worth moving flights for?** A move costs nothing, so the smallest gain counts, even one that's only rounding between two drawings of the same track. The example moves 75,233 flights, and an allocation that moves 61,269 is as kind. The alternative is a least gain for each flight moved.
+- **Should a thrust far outside its noise table be refused?** It's extrapolated without a warning. If the example's profiles give thrust as a fraction and its tables as a percentage, the report finds a sixteenth as many people annoyed. The alternative is a limit on how far a table is extrapolated.
+- **Should the cap protect places that aren't listed?** It doesn't. In the example, with a cap of 3 dB, a place between two neighborhoods rises by 7.6 dB, to 61 dB. The alternative is to cap the maps' cells too.
 
 ## Rules that must always hold
 1. No flight is lost, added or split: each aircraft type has exactly as many whole flights in each period as it has today.
@@ -25,4 +28,5 @@
 - A moved flight is put back on today's track if that, by itself, keeps the limits and annoys nobody more. Groups that can only go back by making room for each other stop after at most about 100,000 turns. If nothing kinder is found, the proposal is today's traffic.
 - The maps cover every neighborhood and runway, and are blank below 40 dB. Only the most populous neighborhood in a cell can get a letter, and the 26 most populous of those do.
 - A noise table is extrapolated beyond its thrusts and distances. The study is refused if that gives a neighborhood an SEL outside -500 to 250 dB.
+- A study's file can't be a link to a place outside its folder.
 - Each number has a range that's far wider than a real airport needs, and the message for one outside it gives the range. Hours and hourly rates may have four decimals.

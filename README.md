@@ -35,7 +35,7 @@ Levels are averaged over all the periods' hours, so **list the hours without fli
 
 **The cap protects the listed points.** Places between them can rise by more, as the map of the change shows. List every place that matters, with a population of 0 if need be.
 
-**The allocation is the best that was found,** and a better one may exist. The search finds the best one on all 1,200 tiny airports in the tests, where every allocation can be tried. More `--tries` can help. The example takes under a second. An airport with 24 periods, 30 aircraft types, 36 tracks and 2,000 neighborhoods takes about 45 seconds on four cores.
+**The allocation is the best that was found,** and a better one may exist. The search finds the best one on all 1,200 tiny airports in the tests, where every allocation can be tried, but on one of 1,600 small random airports, a looser cap gave a proposal that was 2.5% worse. More `--tries` can help. The example takes under a second. An airport with 24 periods, 30 aircraft types, 36 tracks and 2,000 neighborhoods takes about 45 seconds on four cores.
 
 ## What's proved, and what's tested
 **Checked on every run.** The search isn't proved. Its answer goes through a check, which is proved to pass an allocation that keeps these rules, and no other. If the search ever broke one, the program would stop and print no report.
@@ -50,10 +50,10 @@ Levels are averaged over all the periods' hours, so **list the hours without fli
 - A run that succeeds, other than for `--help`, prints the report and the maps of the plan that passed the check, and nothing else. Laying that plan out as tables and maps is only tested.
 - If a file can't be read or the study is refused, nothing goes to standard output and the exit code isn't 0.
 
-The proofs don't say that the program finishes, or that it never panics.
+The proofs don't say that the program finishes, that it never panics, or that it accepts a good study.
 
 **Only tested.** That's the rest: reading the files, the levels, how good the search is, and every printed figure.
 - test/audit.py takes only the proposed allocation from the built program's report. It works out the limits, levels, tables and maps again from the CSV files, by a model in Python, and compares them. The model shares no code with the program, but it follows the same acoustic method, so it can't show that the method is right.
 - That audit runs on the example, on 100 small random airports and on a large one. slow/largest.sh runs it at the size above. It checks every cell of the example's maps, and a sample of the others'.
 - On the small airports, moving any single flight mustn't help, and no moved flight may be free to go back.
-- The tests in src/ compare levels with sums done by hand. They compare the search with trying every allocation, on the 200 tiny airports that it was tuned on and on 1,000 others.
+- The tests in src/ compare levels with sums done by hand, and with adding up a flight 2 m at a time. They check that extra points on a track change nothing, and that levels don't jump from one place to the next. They compare the search with trying every allocation, on the 200 tiny airports that it was tuned on and on 1,000 others.

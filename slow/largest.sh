@@ -1,5 +1,5 @@
 #!/bin/sh
-# Audits the built program, $PROGRAM, at the size of a major airport. It takes about 90 seconds.
+# Audits the built program, $PROGRAM, at the size of a major airport. It takes about 6 minutes.
 set -eu
 audit=$(cd "$(dirname "$0")/../test" && pwd)/large.py
 folder=$(mktemp -d)
