@@ -222,7 +222,7 @@ test "on the tiny airports that it was tuned on, the search finds the best of al
 }
 
 test "the search finds an allocation that's several single flights away" {
-  (found, lowest) = found_and_lowest(each(3742, 5793))
+  (found, lowest) = found_and_lowest(each(2961, 3742, 3764, 5793))
   expect found.is_near(lowest, 1e-6)
 }
 
