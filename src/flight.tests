@@ -67,7 +67,7 @@ fn added_up_sel(aircraft: Aircraft, x: F64, y: F64) -> F64 {
     (middle, _, thrust) = turning_state(aircraft, flown + step / 2.0)
     (travel, line) = (to.minus(from), middle.minus(Vector { x, y, z: 0.0 }))
     (length, range) = (travel.dot(travel).sqrt(), line.dot(line).sqrt())
-    nearest = min(nearest, range)
+    nearest = min(nearest, (from.x - x).hypot(from.y - y).hypot(from.z))
 
     // Nobody is closer than 30 m to the line of flight.
     squared = max(range.powi(2), (line.dot(travel) / length).powi(2) + 900.0)
@@ -101,6 +101,11 @@ test "the formula for each segment agrees with adding up the path in 2 m steps" 
 test "so does a takeoff from rest, whose speed and thrust change" (x: Nearby, y: Nearby) {
   expected = added_up_sel(climbing_jet(), F64(x), F64(y))
   expect sel(climbing_jet(), turn, F64(x), F64(y)).is_near(expected, 0.1)
+}
+
+test "so does the slow start of the roll, heard from just behind it" {
+  expect sel(climbing_jet(), turn, -14.0, -27.0)
+    .is_near(added_up_sel(climbing_jet(), -14.0, -27.0), 0.1)
 }
 
 test "a flight's sound depends on its path, and not on which points of it are listed" (
