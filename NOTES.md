@@ -1,13 +1,7 @@
 # Notes
 
 ## Open questions about the spec
-- **A rise from what?** The spec names no starting point, so the traffic says which track each flight takes today, and rises are measured from that. If today's traffic already breaks a capacity or a tailwind limit, the study is refused, since it's no fair starting point.
-- **Which level is capped?** One level for each neighborhood: the average over all periods, with each period's penalty (Lden, if the penalties are 0, 5 and 10 dB). Its nights alone can get louder by more than the cap, if its days get quieter: in the example, by 5.6 dB with a cap of 0. The cap holds however quiet the neighborhood is, and even if nobody lives there.
-- **May any aircraft fly any track?** The spec gives no destinations, runway lengths or crosswind limits, so it may.
-- **Is a runway one direction or both?** The tailwind limit belongs to a direction. The capacity belongs to the strip, and its two directions share it. Only the strip's name links them, so if it's spelled two ways, each direction gets the whole capacity.
-- **Is any gain worth moving flights for?** A move costs nothing, so the smallest gain counts, even one that's only rounding between two drawings of the same track. The example moves 75,233 flights, and an allocation that moves 61,269 is as kind. The alternative is a least gain for each flight moved.
 - **Should a thrust far outside its noise table be refused?** It's extrapolated without a warning. If the example's profiles give thrust as a fraction and its tables as a percentage, the report finds a sixteenth as many people annoyed. The alternative is a limit on how far a table is extrapolated.
-- **Should the cap protect places that aren't listed?** It doesn't. In the example, with a cap of 3 dB, a place between two neighborhoods rises by 7.6 dB, to 61 dB. The alternative is to cap the maps' cells too.
 
 ## Rules that must always hold
 1. No flight is lost, added or split: each aircraft type has exactly as many whole flights in each period as it has today.
@@ -18,6 +12,12 @@
 6. The levels, maps, gains and losses that are printed are those of the allocation that's printed.
 
 ## Other rules
+- Rises are measured from today's traffic. A study whose traffic already breaks a capacity or a tailwind limit is refused.
+- The cap is on one level, the average over all periods with their penalties. So a neighborhood's nights alone can rise by more, if its days get quieter.
+- The cap holds at every listed neighborhood, however quiet or empty, and nowhere else.
+- Any aircraft may fly any track.
+- A strip's directions share its capacity, and each has its own tailwind limit.
+- Any gain, however small, may move flights, even one that's only rounding between two drawings of the same track.
 - Nobody is taken to be closer than 30 m to an aircraft.
 - A rise or a tailwind that's exactly at its limit is allowed. Each comparison leaves a billionth of a dB or a knot for rounding.
 - An aircraft type with one thrust setting in its noise table may only use that thrust in its profile.
