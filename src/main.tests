@@ -1,10 +1,11 @@
 // These tests run the real main on a simulated machine.
 import server/scenarios { CommandResult, run_command, start_command, write_file }
-import ./samples { town_and_village_files }
+import ./samples { three_runway_files, town_and_village_files }
+
+fn with_study(scene: fn()) { with_files(town_and_village_files(), scene) }
 
 // Runs a test's commands on a machine that has the sample study in the folder "s".
-fn with_study(scene: fn()) {
-  sample = town_and_village_files()
+fn with_files(sample: Files, scene: fn()) {
   files: List<(Str, [u8])> = [
     ("s/runways.csv", sample.runways),
     ("s/tracks.csv", sample.tracks),
@@ -64,6 +65,36 @@ test "a noise table that extrapolates to nonsense is a mistake" with scenarios {
         + "\"Town\", from track \"east\"\n",
     }
   })
+}
+
+fn expect_refused(files: Files, message: Str) {
+  with_files(files, () => {
+    expect run_command("s --cap 3")
+      == CommandResult { exit_code: 1, stderr: "share-noise: {message}\n" }
+  })
+}
+
+test "ditto marks don't make a neighborhood vanish" with scenarios {
+  neighborhoods = """
+    neighborhood,x_m,y_m,population,source
+    Southtown,0,-6000,20000,census
+    Eastfield,7000,0,300,"
+    Westgate,-7000,0,100,"
+
+    """
+  expect_refused(
+    Files { ..three_runway_files(), neighborhoods },
+    "neighborhoods.csv: a cell can't hold a line break, so a quote may be stray, on line 3",
+  )
+}
+
+test "ditto marks don't make flights vanish" with scenarios {
+  traffic = "period,aircraft,track,flights,source\r\n"
+    + "calm,jet,east,25,radar\r\ncalm,jet,west,25,\"\r\ncalm,jet,south,40,\"\r\n"
+  expect_refused(
+    Files { ..three_runway_files(), traffic },
+    "traffic.csv: a cell can't hold a line break, so a quote may be stray, on line 3",
+  )
 }
 
 test "a reader that goes away ends the tool with 141" with scenarios {

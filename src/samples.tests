@@ -86,3 +86,24 @@ pub fn town_and_village_files() -> Files {
     annoyance: "level_db,percent_annoyed\n0,0\n100,100\n",
   }
 }
+
+// Two strips with room for 60 departures each. 09 and 27 start at opposite ends of one, and 18, on
+// the other, takes 40 of the 90 flights over the only large town.
+pub fn three_runway_files() -> Files {
+  Files {
+    runways: "runway,strip,x_m,y_m,heading_deg,max_tailwind_kt,departures_per_hour\n"
+      + "09,09/27,-1500,0,90,5,6\n27,09/27,1500,0,270,5,6\n18,18/36,0,-500,180,5,6\n",
+    tracks: "track,runway,x_m,y_m\neast,09,5000,0\nwest,27,-5000,0\nsouth,18,0,-5000\n",
+    profiles: "aircraft,distance_m,height_m,speed_kt,thrust\n"
+      + "jet,0,0,0,100\njet,1800,0,155,100\njet,5000,470,170,85\njet,30000,2900,280,80\n",
+    noise: "aircraft,thrust,distance_m,sel_db\n"
+      + "jet,70,60,100\njet,70,1200,77.5\njet,70,7600,55\n"
+      + "jet,100,60,106\njet,100,1200,83.5\njet,100,7600,61\n",
+    neighborhoods: "neighborhood,x_m,y_m,population\n"
+      + "Southtown,0,-6000,20000\nEastfield,7000,0,300\nWestgate,-7000,0,100\n",
+    periods: "period,hours,wind_from_deg,wind_kt,penalty_db\ncalm,10,0,0,0\n",
+    traffic: "period,aircraft,track,flights\n"
+      + "calm,jet,east,25\ncalm,jet,west,25\ncalm,jet,south,40\n",
+    annoyance: "level_db,percent_annoyed\n40,0\n70,60\n",
+  }
+}
