@@ -93,6 +93,32 @@ test "today's traffic has to keep the runways' limits" {
     == `traffic.csv: in "calm", strip "09/27" has 241 flights, but room for 240`
 }
 
+// Adds a column that isn't read. It's blank, except on one line.
+fn add_note(edit text: Text, line_number: Int, note: Str) {
+  var noted = ""
+  for i, line in text.lines() {
+    noted += "{line},{if i + 1 == line_number { note } else { "" }}\n"
+  }
+
+  text = noted
+}
+
+test "a line break is refused in any file, even in the header of a column that isn't read" {
+  (line, note) = (each(1, 2), "\"two{each("\n", "\r\n", "\r")}lines\"")
+  stray = "a cell can't hold a line break, so a quote may be stray, on line"
+  expect problem(files => add_note(edit files.runways, line, note)) == "runways.csv: {stray} {line}"
+  expect problem(files => add_note(edit files.tracks, line, note)) == "tracks.csv: {stray} {line}"
+  expect problem(files => add_note(edit files.profiles, line, note))
+    == "profiles.csv: {stray} {line}"
+  expect problem(files => add_note(edit files.noise, line, note)) == "noise.csv: {stray} {line}"
+  expect problem(files => add_note(edit files.neighborhoods, line, note))
+    == "neighborhoods.csv: {stray} {line}"
+  expect problem(files => add_note(edit files.periods, line, note)) == "periods.csv: {stray} {line}"
+  expect problem(files => add_note(edit files.traffic, line, note)) == "traffic.csv: {stray} {line}"
+  expect problem(files => add_note(edit files.annoyance, line, note))
+    == "annoyance.csv: {stray} {line}"
+}
+
 test "a point is dropped only if it's less than 1 m from the one before" {
   var files = town_and_village_files()
   files.tracks += "east,09,3000.99,0\neast,09,3001,0\n"

@@ -25,6 +25,56 @@ test "a mistake names its file, line and column" {
     == "a.csv: a row has a different number of cells than the header, on line 2"
 }
 
+// What someone might type in a column that isn't read, and whether it's a whole cell on one line.
+table Note | text: Str  | is_whole: Bool {
+  blank    | ""         | true
+  plain    | "census"   | true
+  comma    | `"a, b"`   | true
+  doubled  | `""""`     | true
+  ditto    | `"`        | false
+  opening  | `"census`  | false
+  closing  | `census"`  | false
+  broken   | "\"a\rb\"" | false
+}
+
+data Line { before: Note, after: Note, ends_in_crlf: Bool, follows_a_gap: Bool }
+
+fn expect_a_row_for_each(lines: [Line]) {
+  var text = "before,name,count,after\n", expected = List<(Source, Row)>(), bad = List<Int>()
+  for i, line in lines {
+    if line.follows_a_gap { text += "\n" }
+    source = Source { file: "a.csv", line: text.count("\n") + 1 }
+    expected.push((source, Row { name: "row {i}", count: i % 10 }))
+    if not (line.before.is_whole and line.after.is_whole) { bad.push(source.line) }
+    ending = if line.ends_in_crlf { "\r\n" } else { "\n" }
+    text += "{line.before.text},row {i},{i % 10},{line.after.text}{ending}"
+  }
+
+  if bad.is_empty() {
+    expect rows<Row>("a.csv", text) == expected
+  } else {
+    (message, _) = problem(text).cut_text(" (")  // A hint may follow the line's number.
+    expect bad.any(line => message.ends_with(", on line {line}"))
+  }
+}
+
+test "each line is read as a row of its own, or else a line that's at fault is named" (
+  first: Line,
+  rest: List<Line>,
+) {
+  expect_a_row_for_each([first] + rest)
+}
+
+test "no two notes join their rows, in the same column or not" {
+  plain = Line { before: :plain, after: :plain, ends_in_crlf: false, follows_a_gap: false }
+  (first, second) = (each(Note.all), each(Note.all))
+  expect_a_row_for_each([
+    each(Line { ..plain, before: first }, Line { ..plain, after: first }),
+    plain,
+    each(Line { ..plain, before: second }, Line { ..plain, after: second }),
+  ])
+}
+
 test "names are numbered in order, and have to be known" {
   source = Source { file: "b.csv", line: 7 }
   var names = Names("runway", "a.csv")
