@@ -10,6 +10,7 @@
 4. No neighborhood's level rises by more than the agreed cap.
 5. The proposal never annoys more people than today's traffic does.
 6. The levels, maps, gains and losses that are printed are those of the allocation that's printed.
+7. No row of a study's file is ever read as part of another row.
 
 ## Other rules
 - Rises are measured from today's traffic. A study whose traffic already breaks a capacity or a tailwind limit is refused.

@@ -30,6 +30,11 @@ A study is a folder of eight CSV files in UTF-8. Columns may be in any order, an
 
 Levels are averaged over all the periods' hours, so **list the hours without flights too**, such as a curfew. Penalties of 0, 5 and 10 dB for day, evening and night give Lden. A strip's capacity in a period is its rate times the hours, rounded down.
 
+### Slips that are refused
+These would give a believable but wrong report. The rules can't catch every such slip.
+
+**Ditto marks.** Two stray quotes would hide the rows between them, so no cell may hold a line break (LF or CR), even in a header or an ignored column. That refuses a real note of two lines too. A quoted cell on one line may hold commas and doubled quotes. A ditto mark that's properly quoted, as a spreadsheet saves it, is just text, and never means "as above".
+
 ## What to expect
 **The levels are for comparing allocations.** A flight's SEL comes from its noise table at its closest approach, corrected for its speed, the shape of its path and the ground's absorption. That's simpler than ECAC Doc 29: the ground is flat, flights don't spread around their tracks, the wind doesn't change a climb, and there are no arrivals. It hasn't been compared with measurements.
 

@@ -13,6 +13,14 @@ pub fn Source.mistake(self, message: Str) -> Mistake {
 // Returns each row with its source. There's at least one. Columns may be in any order, and those
 // that T doesn't name are ignored.
 pub fn rows<T: csv.Csv + Owned>(file: Str, text: Str) -> List<(Source, T)> {
+  // In CSV, two stray quotes make one cell of all that's between them, and those rows would vanish.
+  for index, line in text.lines() {
+    if starts_a_cell_with_a_line_break(line) {
+      source = Source { file, line: index + 1 }
+      fail source.mistake("a cell can't hold a line break, so a quote may be stray")
+    }
+  }
+
   var found = List<(Source, T)>()
   {
     var reader = csv.named_reader(text, ',')
@@ -28,6 +36,13 @@ pub fn rows<T: csv.Csv + Owned>(file: Str, text: Str) -> List<(Source, T)> {
 
   if found.is_empty() { fail Mistake { message: "{file}: there are no rows" } }
   found
+}
+
+// Returns whether the line ends inside quotes, or has a CR inside them. Other mistakes in its CSV
+// are left for the reader of the whole file to report.
+fn starts_a_cell_with_a_line_break(line: Str) -> Bool {
+  _ = csv.rows(line, ',') catch e { return e.kind is :unclosed_quote }
+  line.has('\r')
 }
 
 pub type Name = Text where not it.is_empty(), "can't be blank"

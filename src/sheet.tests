@@ -25,6 +25,19 @@ test "a mistake names its file, line and column" {
     == "a.csv: a row has a different number of cells than the header, on line 2"
 }
 
+test "a line break is reported where its row begins, whatever else it does to the file" {
+  rest = each(
+    "a,1,\"\nb,2,\n",          // The quote is never closed.
+    "a,1,\"\n\"b,2,\n,3,\n",   // The joined row has too many cells.
+    "a,1,\"\nb,2,\"c, d\"\n",  // A later cell's quote closes it.
+    ",,\"\n\"\n",              // The row looks blank.
+  )
+  expect problem("\u{feff}\r\nname,count,note\n\n{rest}")
+    == "a.csv: a cell can't hold a line break, so a quote may be stray, on line 4"
+  expect problem("\u{feff}\n\n\"no\nte\",name,count\n,a,1\n")
+    == "a.csv: a cell can't hold a line break, so a quote may be stray, on line 3"
+}
+
 // What someone might type in a column that isn't read, and whether it's a whole cell on one line.
 table Note | text: Str  | is_whole: Bool {
   blank    | ""         | true

@@ -19,8 +19,9 @@ def read_rows(folder, name):
         return cell if column in NAME_COLUMNS else EXACT_COLUMNS.get(column, float)(cell)
 
     with open(f"{folder}/{name}.csv", newline="", encoding="utf-8") as file:
-        return [{column: value(column, cell) for column, cell in row.items()}
-                for row in csv.DictReader(file)]
+        # Each line is parsed alone, so a cell that holds a line break is an error.
+        header, *rows = (next(csv.reader([line], strict=True)) for line in file)
+    return [{column: value(column, cell) for column, cell in zip(header, row)} for row in rows]
 
 
 def grouped(rows, column):
