@@ -97,6 +97,28 @@ test "ditto marks don't make flights vanish" with scenarios {
   )
 }
 
+// Returns the three runways' study, with these thrusts in its profile. Its table's are 70 to 100.
+fn with_thrusts(thrusts: [F64; 4]) -> Files {
+  profiles = """
+    aircraft,distance_m,height_m,speed_kt,thrust
+    jet,0,0,0,{thrusts[0]}
+    jet,1800,0,155,{thrusts[1]}
+    jet,5000,470,170,{thrusts[2]}
+    jet,30000,2900,280,{thrusts[3]}
+
+    """
+  Files { ..three_runway_files(), profiles }
+}
+
+test "a thrust in other units, or too far from its noise table, is refused" with scenarios {
+  (thrusts, line) = each(([1.0, 1.0, 0.85, 0.8], 2), ([100.0, 150.1, 85.0, 80.0], 3))
+  expect_refused(
+    with_thrusts(thrusts),
+    "profiles.csv: the thrust of \"jet\" must be 35 to 150, so check that its units are those of "
+      + "noise.csv, on line {line}",
+  )
+}
+
 test "a reader that goes away ends the tool with 141" with scenarios {
   with_study(() => {
     process = start_command("s --cap 1")
