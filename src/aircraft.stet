@@ -3,6 +3,15 @@ import ./curve { Curve, Knot, interpolate }
 
 pub data Aircraft { name: Text, profile: Profile, noise: NoiseTable }
 
+// Every thrust in the profile is at least half of some thrust in the noise table, and at most one
+// and a half times some thrust, give or take the rounding of a float's last digit.
+pub spec fn stays_near_its_table(aircraft: Aircraft) -> Bool {
+  every point in aircraft.profile {
+    (any setting in aircraft.noise { point.thrust >= 0.5 * setting.thrust })
+      and (any setting in aircraft.noise { point.thrust <= 1.5 * setting.thrust * (1.0 + 1e-15) })
+  }
+}
+
 // The state of a flight at some distance along its track, measured from the start of its roll.
 pub data ProfilePoint { distance_m: F64, height_m: F64, speed_kt: F64, thrust: F64 }
 

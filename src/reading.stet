@@ -1,5 +1,6 @@
 // Turns the study's CSV files into a Study, and refuses one that doesn't make sense.
 import csv { Csv }
+import ./aircraft { stays_near_its_table }
 import ./annoyance { Annoyance }
 import ./curve { Curve, Knot }
 import ./flight { Point }
@@ -54,6 +55,7 @@ data AnnoyanceRow is Csv { level_db: Decibels, percent_annoyed: Percent }
 pub fn read_study(files: Files) -> Study {
   claim if succeeds { plan.keeps_tailwinds(result, result.today) }
   claim if succeeds { plan.keeps_capacities(result, result.today) }
+  claim if succeeds { every aircraft in result.fleet { stays_near_its_table(aircraft) } }
 
   (strips, runways, runway_names) = read_runways(files.runways)
   (tracks, track_names) = read_tracks(files.tracks, runways, runway_names)

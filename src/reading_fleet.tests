@@ -57,3 +57,39 @@ test "a speed of 1 is the lowest, and an SEL may stay the same with distance" {
   expect problem(climb + "jet,3000,9,0.99,90\n", table_rows)
     == "profiles.csv: only a profile's first speed may be below 1, on line 4"
 }
+
+type Digits = Int where 1 <= it <= 1_000_000
+type Places = Int where 0 <= it <= 6
+
+// The thrusts are worked out as whole numbers, and written with an exponent, so that a thrust at
+// the end of its range is exactly there on paper, whatever a float makes of it.
+test "a profile's thrusts may be from half of its table's lowest to 1.5 times its highest" (
+  lowest: Digits,
+  spread: Digits,
+  places: Places,
+) {
+  highest = lowest + spread
+  settings = [highest * 100, lowest * 100, (lowest + highest) * 50]
+  (thrust, is_allowed) = each(
+    (lowest * 50 - 1, false),
+    (lowest * 50, true),
+    (highest * 150, true),
+    (highest * 150 + 1, false),
+  )
+
+  // A second type has the thrust at one point of its profile, and its own table judges it.
+  (unit, odd_point) = ("e-{places + 2}", each(0..3))
+  var profile_rows = Text(climb), noise_rows = Text(table_rows)
+  for i, setting in settings {
+    profile_rows += "prop,{i * 1000},0,100,{if i == odd_point { thrust } else { setting }}{unit}\n"
+    noise_rows += "prop,{setting}{unit},100,90\nprop,{setting}{unit},1000,70\n"
+  }
+
+  message = problem(profile_rows, noise_rows)
+  if is_allowed {
+    expect message == "none"
+  } else {
+    expect message.starts_with(`profiles.csv: the thrust of "prop" must be `)
+    expect message.ends_with(", on line {4 + odd_point}")
+  }
+}
