@@ -1,7 +1,7 @@
 # Notes
 
 ## Open questions about the spec
-- **Should a thrust far outside its noise table be refused?** It's extrapolated without a warning. If the example's profiles give thrust as a fraction and its tables as a percentage, the report finds a sixteenth as many people annoyed. The alternative is a limit on how far a table is extrapolated.
+None.
 
 ## Rules that must always hold
 1. No flight is lost, added or split: each aircraft type has exactly as many whole flights in each period as it has today.
@@ -11,6 +11,7 @@
 5. The proposal never annoys more people than today's traffic does.
 6. The levels, maps, gains and losses that are printed are those of the allocation that's printed.
 7. No row of a study's file is ever read as part of another row.
+8. No report rests on a thrust below half of the lowest in its type's noise table, or above one and a half times the highest.
 
 ## Other rules
 - Rises are measured from today's traffic. A study whose traffic already breaks a capacity or a tailwind limit is refused.
@@ -21,13 +22,12 @@
 - Any gain, however small, may move flights, even one that's only rounding between two drawings of the same track.
 - Nobody is taken to be closer than 30 m to an aircraft.
 - A rise or a tailwind that's exactly at its limit is allowed. Each comparison leaves a billionth of a dB or a knot for rounding.
-- An aircraft type with one thrust setting in its noise table may only use that thrust in its profile.
 - A noise table that gets louder with distance is refused.
 - A track's first leg has to be within 20° of its runway's heading, and it can't turn by more than 160° at one point, so a U-turn takes two. That catches most tracks that name the wrong runway, but not a parallel runway's, nor one whose only point is on the strip.
 - A track's point within 1 m of the one before is dropped. One that repeats an earlier point is refused.
 - A repeated name or traffic row is refused, and so are a study with no flights and an annoyance curve that falls.
 - A moved flight is put back on today's track if that, by itself, keeps the limits and annoys nobody more. Groups that can only go back by making room for each other stop after at most about 100,000 turns. If nothing kinder is found, the proposal is today's traffic.
 - The maps cover every neighborhood and runway, and are blank below 40 dB. Only the most populous neighborhood in a cell can get a letter, and the 26 most populous of those do.
-- A noise table is extrapolated beyond its thrusts and distances. The study is refused if that gives a neighborhood an SEL outside -500 to 250 dB.
+- A noise table is extrapolated to any distance, and to the thrusts that rule 8 allows. The study is refused if that gives a neighborhood an SEL outside -500 to 250 dB.
 - A study's file can't be a link to a place outside its folder.
 - Each number has a range that's far wider than a real airport needs, and the message for one outside it gives the range. Hours and hourly rates may have four decimals.

@@ -35,6 +35,8 @@ These would give a believable but wrong report. The rules can't catch every such
 
 **Ditto marks.** Two stray quotes would hide the rows between them, so no cell may hold a line break (LF or CR), even in a header or an ignored column. That refuses a real note of two lines too. A quoted cell on one line may hold commas and doubled quotes. A ditto mark that's properly quoted, as a spreadsheet saves it, is just text, and never means "as above".
 
+**Thrust in two units.** Every thrust in a type's profile has to be from half of the lowest thrust in its noise table to one and a half times the highest, even if the type has no flights. So a table from 70 to 100 allows 35 to 150. A table with one thrust allows only that one. Units that are close in size can still pass, and so can a fraction against a table that starts at 0.
+
 ## What to expect
 **The levels are for comparing allocations.** A flight's SEL comes from its noise table at its closest approach, corrected for its speed, the shape of its path and the ground's absorption. That's simpler than ECAC Doc 29: the ground is flat, flights don't spread around their tracks, the wind doesn't change a climb, and there are no arrivals. It hasn't been compared with measurements.
 
@@ -51,6 +53,7 @@ These would give a believable but wrong report. The rules can't catch every such
 
 **Proved.**
 - A study is only accepted if today's traffic keeps the capacities and uses no closed runway.
+- A study is only accepted if every thrust in its profiles is within the range above, give or take rounding in the 16th digit. Reading the thrusts from the files is only tested.
 - The search is given the study that was read, and the `--cap` and `--tries` from the command line.
 - A run that succeeds, other than for `--help`, prints the report and the maps of the plan that passed the check, and nothing else. Laying that plan out as tables and maps is only tested.
 - If a file can't be read or the study is refused, nothing goes to standard output and the exit code isn't 0.

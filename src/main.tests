@@ -119,6 +119,41 @@ test "a thrust in other units, or too far from its noise table, is refused" with
   )
 }
 
+test "thrusts at the ends of their range, and quotes on one line, are accepted" with scenarios {
+  neighborhoods = "neighborhood,x_m,y_m,population,source\n"
+    + "Southtown,0,-6000,20000,\"census, 2021\"\n"
+    + "Eastfield,7000,0,300,\"\"\"\"\nWestgate,-7000,0,100,\"\"\"\"\n"
+  with_files(Files { ..with_thrusts([150.0, 100.0, 85.0, 35.0]), neighborhoods }, () => {
+    result = run_command("s --cap 3")
+    expect result.exit_code == 0 and result.stdout.starts_with("""
+      == Summary ==
+      Departures      90 in 10 hours, with 25 moved
+      Highly annoyed  6,809.5 people today, 6,293.9 as proposed (-7.6%)
+      Largest rise    2.99 dB, with a cap of 3.00 dB
+
+      == Allocation ==
+      Period  Aircraft  Runway  Track  Today  Proposed
+      calm    jet       09      east      25        10
+      calm    jet       27      west      25        50
+      calm    jet       18      south     40        30
+
+      == Runway use ==
+      Period  Strip  Today  Proposed  Capacity
+      calm    09/27     50        60        60
+      calm    18/36     40        30        60
+
+      == Neighborhoods that gain ==
+      Name       People  Today dB  Proposed dB  Change dB  Annoyed +/-
+      Eastfield     300     49.85        45.95      -3.90        -23.4
+      Southtown  20,000     56.83        55.58      -1.25       -498.2
+
+      == Neighborhoods that lose ==
+      Name      People  Today dB  Proposed dB  Change dB  Annoyed +/-
+      Westgate     100     49.85        52.84      +2.99         +6.0
+      """)
+  })
+}
+
 test "a reader that goes away ends the tool with 141" with scenarios {
   with_study(() => {
     process = start_command("s --cap 1")

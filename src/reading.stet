@@ -55,7 +55,9 @@ data AnnoyanceRow is Csv { level_db: Decibels, percent_annoyed: Percent }
 pub fn read_study(files: Files) -> Study {
   claim if succeeds { plan.keeps_tailwinds(result, result.today) }
   claim if succeeds { plan.keeps_capacities(result, result.today) }
-  claim if succeeds { every aircraft in result.fleet { stays_near_its_table(aircraft) } }
+  claim if succeeds {
+    every aircraft in result.fleet { stays_near_its_table(aircraft) }
+  }
 
   (strips, runways, runway_names) = read_runways(files.runways)
   (tracks, track_names) = read_tracks(files.tracks, runways, runway_names)

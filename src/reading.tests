@@ -119,6 +119,13 @@ test "a line break is refused in any file, even in the header of a column that i
     == "annoyance.csv: {stray} {line}"
 }
 
+test "a type with no flights has its thrusts checked too" {
+  expect problem(files => {
+    files.profiles += "prop,0,0,0,100\nprop,900,0,99,100\n"
+    files.noise += "prop,0.6,10,80\nprop,0.6,99,70\nprop,1,10,90\nprop,1,99,80\n"
+  }).starts_with(`profiles.csv: the thrust of "prop" must be 0.3 to 1.5,`)
+}
+
 test "a point is dropped only if it's less than 1 m from the one before" {
   var files = town_and_village_files()
   files.tracks += "east,09,3000.99,0\neast,09,3001,0\n"

@@ -1,6 +1,6 @@
 // Reads the aircraft types from profiles.csv and noise.csv.
 import csv { Csv }
-import ./aircraft { Aircraft, NoiseCurve, NoiseTable, Profile, ProfilePoint }
+import ./aircraft { Aircraft, NoiseCurve, NoiseTable, Profile, ProfilePoint, stays_near_its_table }
 import ./curve { Curve, Knot }
 import ./sheet { Mistake, Name, Names, Source }
 
@@ -23,6 +23,10 @@ data NoiseRow is Csv { aircraft: Name, thrust: Thrust, distance_m: SlantDistance
 
 // Returns the aircraft types in the order of profiles.csv, and their names.
 pub fn read_fleet(profiles_csv: Str, noise_csv: Str) -> (List<Aircraft>, Names) {
+  claim if succeeds {
+    every aircraft in result.0 { stays_near_its_table(aircraft) }
+  }
+
   var names = Names("aircraft", "profiles.csv")
   profiles =
     sheet.rows<ProfileRow>("profiles.csv", profiles_csv).group_by(((_, row)) => row.aircraft)
@@ -37,16 +41,28 @@ pub fn read_fleet(profiles_csv: Str, noise_csv: Str) -> (List<Aircraft>, Names) 
     profile = read_profile(rows)
     table_rows = tables.get(name) else fail Mistake { message: "noise.csv: \"{name}\" has no rows" }
     noise = read_noise_table(table_rows)
-    for (source, row) in rows {
-      if noise.size == 1 and row.thrust != noise[0].thrust {
-        fail source.mistake("noise.csv has only one thrust for \"{name}\", and it isn't this one")
-      }
-    }
-
+    for i, point in profile { check_thrust(rows[i].0, name, point.thrust, noise) }
     fleet.push(Aircraft { name, profile, noise })
   }
 
   (fleet, names)
+}
+
+// A thrust that's far outside its table is probably in other units.
+fn check_thrust(source: Source, name: Str, thrust: F64, noise: NoiseTable) {
+  (lowest, highest) = (noise[0].thrust, noise[noise.size - 1].thrust)
+  if noise.size == 1 and thrust != lowest {
+    fail source.mistake("noise.csv has only one thrust for \"{name}\", and it isn't this one")
+  }
+
+  // Halving is exact, but 1.5 times 0.7 comes out just below 1.05, which has to be allowed.
+  (least, most) = (0.5 * lowest, 1.5 * highest)
+  if not (least <= thrust <= most * (1.0 + 1e-15)) {
+    fail source.mistake(
+      "the thrust of \"{name}\" must be {least} to {most.round_to(9)}, so check that its units are "
+        + "those of noise.csv"
+    )
+  }
 }
 
 fn read_profile(rows: [(Source, ProfileRow)]) -> Profile {

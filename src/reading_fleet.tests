@@ -58,6 +58,21 @@ test "a speed of 1 is the lowest, and an SEL may stay the same with distance" {
     == "profiles.csv: only a profile's first speed may be below 1, on line 4"
 }
 
+test "the ends of a thrust's range are as they'd be on paper" {
+  fractions = "jet,0.5,100,90\njet,0.5,1000,70\njet,0.7,100,95\njet,0.7,1000,80\n"
+  expect problem("jet,0,0,0,1.05\njet,2000,0,150,0.25\n", fractions) == "none"
+  for thrust in ["1.05000000000001", "0.249999999999999", "70"] {
+    expect problem("jet,0,0,0,{thrust}\njet,2000,0,150,0.5\n", fractions)
+      == `profiles.csv: the thrust of "jet" must be 0.25 to 1.05, so check that its units are `
+        + "those of noise.csv, on line 2"
+  }
+}
+
+test "a table with one thrust keeps its own rule, however far off the profile is" {
+  expect problem(climb + "jet,3000,9,150,0.9\n", table_rows)
+    == `profiles.csv: noise.csv has only one thrust for "jet", and it isn't this one, on line 4`
+}
+
 type Digits = Int where 1 <= it <= 1_000_000
 type Places = Int where 0 <= it <= 6
 

@@ -68,6 +68,9 @@ class Flight:
         self.noise = sorted(
             (thrust, sorted((math.log10(row["distance_m"]), row["sel_db"]) for row in rows))
             for thrust, rows in grouped(noise, "thrust").items())
+        thrusts = [Fraction(repr(thrust)) for thrust, _ in self.noise]
+        assert all(min(thrusts) / 2 <= Fraction(repr(row["thrust"])) <= max(thrusts) * 3 / 2
+                   for row in profile), "a thrust is too far outside its noise table"
         corners = [0]
         for leg in zip(route, route[1:]):
             corners.append(corners[-1] + math.dist(*leg))
