@@ -154,6 +154,23 @@ test "thrusts at the ends of their range, and quotes on one line, are accepted" 
   })
 }
 
+// Returns the three runways' study, with runway 27 on this strip, and moved this far north.
+fn with_runway_27(strip: Str, north_m: Int) -> Files {
+  var files = three_runway_files()
+  files.runways = files.runways.replace("27,09/27,1500,0", "27,{strip},1500,{north_m}")
+  files.tracks = files.tracks.replace("west,27,-5000,0", "west,27,-5000,{north_m}")
+  files
+}
+
+test "a strip that's spelled two ways doesn't get its capacity twice" with scenarios {
+  (strip, north_m) = each(("27/09", 0), ("27R", 60))
+  expect_refused(
+    with_runway_27(strip, north_m),
+    "runways.csv: runways \"09\" and \"27\" face each other, so they need the same strip, but have "
+      + "\"09/27\" and \"{strip}\", on line 3",
+  )
+}
+
 test "a reader that goes away ends the tool with 141" with scenarios {
   with_study(() => {
     process = start_command("s --cap 1")
