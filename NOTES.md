@@ -12,6 +12,7 @@ None.
 6. The levels, maps, gains and losses that are printed are those of the allocation that's printed.
 7. No row of a study's file is ever read as part of another row.
 8. No report rests on a thrust below half of the lowest in its type's noise table, or above one and a half times the highest.
+9. Two runways that face each other never get more departures between them than one strip has room for.
 
 ## Other rules
 - Rises are measured from today's traffic. A study whose traffic already breaks a capacity or a tailwind limit is refused.

@@ -1,7 +1,7 @@
 // The rules that an allocation has to keep. The search may propose anything, but only a Plan can be
 // printed, and only an allocation that keeps the rules can become one.
 import ./exposure { Exposure, burden }
-import ./study { Allocation, Study }
+import ./study { Allocation, Study, facing_runways_share_strips }
 
 // The most that any neighborhood's level may rise, in dB.
 pub type Cap = Decimal(2) where 0 <= it <= 100
@@ -144,6 +144,47 @@ proof fn strips_limit_runways(study: Study, allocation: Allocation) {
   }
 }
 
+spec fn on_pair(study: Study, by_aircraft: [List<Int>], first: Int, second: Int) -> Int {
+  by_aircraft.sum(
+    by_track => on_runway(study, by_track, first) + on_runway(study, by_track, second)
+  )
+}
+
+// Two runways that face each other are one piece of pavement, whatever their strips are called. So
+// between them, they never get more departures than either one's strip has room for.
+pub spec fn no_facing_pair_is_overfull(study: Study, allocation: Allocation) -> Bool {
+  every period, by_aircraft in allocation {
+    every i, later in study.runways {
+      every j, earlier in study.runways {
+        if j < i and earlier.faces(later) {
+          load = on_pair(study, by_aircraft, j, i)
+          study.periods.get(period) is some(time)
+            and load <= study.strips[earlier.strip].capacity(time)
+            and load <= study.strips[later.strip].capacity(time)
+        }
+      }
+    }
+  }
+}
+
+// Both runways' flights are among those of the strip that they share.
+proof fn strips_limit_facing_pairs(study: Study, allocation: Allocation) {
+  require keeps_flights(study, allocation), keeps_capacities(study, allocation)
+  require facing_runways_share_strips(study.runways)
+  claim no_facing_pair_is_overfull(study, allocation)
+
+  prove every by_aircraft in allocation {
+    every i, later in study.runways {
+      every j, earlier in study.runways {
+        if j < i and earlier.strip == later.strip {
+          on_pair(study, by_aircraft, j, i)
+            <= by_aircraft.sum(by_track => on_strip(study, by_track, later.strip))
+        }
+      }
+    }
+  }
+}
+
 // Returns how many of one period's departures use the strip.
 pub fn strip_load(study: Study, by_aircraft: [List<Int>], strip: Size) -> Int {
   claim result == by_aircraft.sum(by_track => on_strip(study, by_track, strip))
@@ -203,6 +244,7 @@ pub type Plan {
   claim keeps_tailwinds(@study, @allocation)
   claim keeps_capacities(@study, @allocation)
   claim no_runway_is_overfull(@study, @allocation)
+  claim no_facing_pair_is_overfull(@study, @allocation)
   claim identical(@before, Exposure.of_neighborhoods(@study).levels(@study.today))
   claim identical(@after, Exposure.of_neighborhoods(@study).levels(@allocation))
   claim @after.size == @study.neighborhoods.size
@@ -217,6 +259,7 @@ pub fn approve(
   take allocation: Allocation,
 ) -> Plan {
   from study
+  proved require facing_runways_share_strips(study.runways)
   proved require Exposure.of_neighborhoods(study) returns _
   proved require identical(exposure, Exposure.of_neighborhoods(study))
   claim if succeeds { result.allocation == old allocation and result.cap == cap }
@@ -240,5 +283,6 @@ pub fn approve(
   if cap_breach(before, after, cap) is some(breach) { fail breach }
   if not (burden(study, after) <= burden(study, before)) { fail Breach.more_annoyed }
   proof strips_limit_runways(study, allocation)
+  proof strips_limit_facing_pairs(study, allocation)
   Plan { study, cap, allocation, before, after }
 }

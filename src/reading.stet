@@ -7,7 +7,10 @@ import ./flight { Point }
 import ./plan
 import ./reading_fleet { Decibels, read_fleet }
 import ./sheet { Mistake, Name, Names, Source }
-import ./study { Allocation, HourlyRate, Hours, Neighborhood, Period, Runway, Strip, Study, Track }
+import ./study {
+  Allocation, HourlyRate, Hours, Neighborhood, Period, Runway, Strip, Study, Track,
+  facing_runways_share_strips,
+}
 
 // The text of each file.
 pub data Files {
@@ -55,6 +58,7 @@ data AnnoyanceRow is Csv { level_db: Decibels, percent_annoyed: Percent }
 pub fn read_study(files: Files) -> Study {
   claim if succeeds { plan.keeps_tailwinds(result, result.today) }
   claim if succeeds { plan.keeps_capacities(result, result.today) }
+  claim if succeeds { facing_runways_share_strips(result.runways) }
   claim if succeeds {
     every aircraft in result.fleet { stays_near_its_table(aircraft) }
   }

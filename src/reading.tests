@@ -211,3 +211,74 @@ test "a track is refused if any of its rows are pasted again at its end" (seed: 
   points = westbound_points(seed)
   expect problem_with_track("27", points + points[from % (points.size - 1)..]) != "none"
 }
+
+// Where a second runway starts, as seen along the first one, and how many thousandths of a degree
+// it's turned to the right of the opposite heading.
+table Layout        | ahead_m: F64 | right_m: F64 | turn: Int | is_facing: Bool {
+  in_line           | 3000.0       | 0.0          | 0         | true
+  far_apart         | 1e6          | 0.0          | 0         | true
+  at_60_m           | 3000.0       | 60.0         | 0         | true
+  past_60_m         | 3000.0       | 60.001       | 0         | false
+  at_20_degrees     | 100.0        | 0.0          | 20_000    | true
+  past_20_degrees   | 100.0        | 0.0          | 20_001    | false
+  aims_52_m_wide    | 3000.0       | 0.0          | 1000      | true
+  aims_105_m_wide   | 3000.0       | 0.0          | 2000      | false
+  barely_ahead      | 0.001        | 30.0         | 0         | true
+  abreast           | 0.0          | 30.0         | 0         | false
+  only_one_is_ahead | 1.0          | 30.0         | -10_000   | false
+  same_start        | 0.0          | 0.0          | 0         | false
+  back_to_back      | -3000.0      | 0.0          | 0         | false
+  same_direction    | 3000.0       | 0.0          | 180_000   | false
+}
+
+// The heading is in thousandths of a degree.
+fn runway_row(name: Str, strip: Str, start: Point, heading: Int) -> Text {
+  "{name},{strip},{start.x},{start.y},{heading.floor_mod(360_000)}e-3,5,10\n"
+}
+
+// Tries each layout with the first runway at this start and heading: mirrored or not, in either
+// order, and on one strip or two.
+fn expect_only_facing_runways_need_one_strip(start: Point, heading: Int) {
+  (layout, side, strip) = (each(Layout.all), each(1, -1), each("one", "two"))
+  (angle, right_m) = ((F64(heading) / 1000.0).to_radians(), layout.right_m * F64(side))
+  other_start = Point {
+    x: start.x + layout.ahead_m * angle.sin() + right_m * angle.cos(),
+    y: start.y + layout.ahead_m * angle.cos() - right_m * angle.sin(),
+  }
+
+  var rows = [
+    runway_row("a", "one", start, heading),
+    runway_row("across", "three", start, heading + 90_000),
+    runway_row("b", strip, other_start, heading + 180_000 + layout.turn * side),
+  ]
+  if each(false, true) { rows.reverse() }
+
+  header = "runway,strip,x_m,y_m,heading_deg,max_tailwind_kt,departures_per_hour\n"
+  if layout.is_facing and strip == "two" {
+    _ = read_runways(header + rows.join("")) catch e {
+      expect [`"a"`, `"b"`, `"one"`, `"two"`].all(name => e.message.contains(name))
+      expect e.message.starts_with("runways.csv: ") and e.message.ends_with(", on line 4")
+      return
+    }
+
+    panic("{layout} was accepted on two strips")
+  }
+
+  expect read_runways(header + rows.join("")).1.size == 3
+}
+
+type Heading = Int where 0 <= it < 360_000
+type Meters = Int where -90_000_000 <= it <= 90_000_000
+
+test "runways need the same strip just if they face each other, wherever they are" (
+  x: Meters,
+  y: Meters,
+  heading: Heading,
+) {
+  expect_only_facing_runways_need_one_strip(Point { x: F64(x), y: F64(y) }, heading)
+}
+
+test "the limits on facing are exact all round the compass, and far from the origin" {
+  start = each(Point { x: 0.0, y: 0.0 }, Point { x: 9e7, y: -9e7 })
+  expect_only_facing_runways_need_one_strip(start, each(0..24) * 15_000)
+}

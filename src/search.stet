@@ -7,7 +7,7 @@ import ./exposure { Exposure }
 import ./flight { decibels_of }
 import ./plan { Cap, Plan, approve, keeps_capacities, keeps_tailwinds }
 import ./sheet { Mistake }
-import ./study { Allocation, Study }
+import ./study { Allocation, Study, facing_runways_share_strips }
 import ./tolls { relax }
 import ./wander { wander }
 
@@ -16,6 +16,7 @@ pub type Tries = Int where 1 <= it <= 1_000_000
 pub fn share_out(study: read Study, cap: Cap, tries: Tries) -> Plan {
   // The search starts from today's traffic, and falls back on it.
   proved require keeps_tailwinds(study, study.today), keeps_capacities(study, study.today)
+  proved require facing_runways_share_strips(study.runways)
   claim if succeeds { identical(result.study, study) and result.cap == cap }
 
   exposure = Exposure.of_neighborhoods(study)

@@ -53,6 +53,33 @@ pub fn Strip.capacity(self, period: Period) -> Int {
   @departures_per_hour.units * period.hours.units / 100_000_000
 }
 
+// Returns whether the two are opposite directions of one strip, going by where they are and not by
+// any name. A runway that's exactly at a limit counts, even if it was rounded past it.
+pub fn Runway.faces(self, other: Runway) -> Bool {
+  ((@heading_deg - other.heading_deg).abs() - 180.0).abs() <= 20.0 + 1e-9
+    and @leads_to(other.start)
+    and other.leads_to(@start)
+}
+
+// Far from the origin, rounding can move a point by some hundredths of this.
+const rounding_m = 1e-6
+
+// Returns whether the point is ahead of the start, and at most 60 m to the side of the centerline.
+fn Runway.leads_to(self, point: Point) -> Bool {
+  (east, north, angle) = (point.x - @start.x, point.y - @start.y, @heading_deg.to_radians())
+  ahead = east * angle.sin() + north * angle.cos()
+  aside = east * angle.cos() - north * angle.sin()
+  ahead > rounding_m and aside.abs() <= 60.0 + rounding_m
+}
+
+pub spec fn facing_runways_share_strips(runways: [Runway]) -> Bool {
+  every i, later in runways {
+    every j, earlier in runways {
+      if j < i and earlier.faces(later) { earlier.strip == later.strip }
+    }
+  }
+}
+
 // A headwind is negative.
 pub fn Runway.tailwind_kt(self, period: Period) -> F64 {
   -period.wind_kt * (period.wind_from_deg - @heading_deg).to_radians().cos()

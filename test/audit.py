@@ -62,10 +62,16 @@ def audit_allocation(study, sections):
 
 
 def audit_runway_use(study, proposed, sections):
-    """Checks rule 2."""
+    """Checks rules 2 and 9."""
     before, after = (totals(flights, lambda p, a, t: (p, study.runway_of[t]["strip"]))
                      for flights in [study.today, proposed])
     assert all(load <= study.capacity(*key) for key, load in after.items()), "a strip is overfull"
+    by_runway = totals(proposed, lambda p, a, t: (p, study.runway_of[t]["runway"]))
+    for pair in study.facing_pairs():
+        for period in study.periods:
+            load = sum(by_runway[period, runway["runway"]] for runway in pair)
+            assert all(load <= study.capacity(period, runway["strip"]) for runway in pair), (
+                f"{pair} face each other, and are overfull")
     expected = [[*key, *(f"{count:,}" for count in [before[key], after[key], study.capacity(*key)])]
                 for key in before | after]
     rows = take_table(sections, "Runway use", ["Period", "Strip", "Today", "Proposed", "Capacity"])

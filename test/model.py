@@ -7,6 +7,7 @@ import csv
 import math
 from collections import Counter, namedtuple
 from fractions import Fraction
+from itertools import combinations
 
 NAME_COLUMNS = {"runway", "strip", "track", "aircraft", "neighborhood", "period"}
 EXACT_COLUMNS = {"hours": Fraction, "departures_per_hour": Fraction, "flights": int, "population": int}
@@ -160,6 +161,18 @@ class Study:
     def capacity(self, period, strip):
         rate = grouped(self.runways.values(), "strip")[strip][0]["departures_per_hour"]
         return math.floor(rate * self.periods[period]["hours"])
+
+    def facing_pairs(self):
+        """Returns the pairs of runways that face each other, whatever strips they name."""
+        def looks_at(runway, other):
+            east, north = other["x_m"] - runway["x_m"], other["y_m"] - runway["y_m"]
+            off = math.atan2(east, north) - math.radians(runway["heading_deg"])
+            meters = math.hypot(east, north)
+            return meters * math.cos(off) > 1e-6 and meters * abs(math.sin(off)) <= 60 + 1e-6
+
+        return [(a, b) for a, b in combinations(self.runways.values(), 2)
+                if 160 - 1e-9 <= (a["heading_deg"] - b["heading_deg"]) % 360 <= 200 + 1e-9
+                and looks_at(a, b) and looks_at(b, a)]
 
     def is_open(self, period, track):
         """Projects the air's velocity on the runway's direction."""
