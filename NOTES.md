@@ -24,6 +24,7 @@ None.
 - Nobody is taken to be closer than 30 m to an aircraft.
 - A rise or a tailwind that's exactly at its limit is allowed. Each comparison leaves a billionth of a dB or a knot for rounding.
 - A noise table that gets louder with distance is refused.
+- In telling whether runways face each other, a billionth of a degree and a millionth of a meter are left for rounding. Runways that start abreast, or at the same point, don't face each other. There's no limit on how far apart they may be, so two separate strips in one line may have to share a name and a capacity.
 - A track's first leg has to be within 20° of its runway's heading, and it can't turn by more than 160° at one point, so a U-turn takes two. That catches most tracks that name the wrong runway, but not a parallel runway's, nor one whose only point is on the strip.
 - A track's point within 1 m of the one before is dropped. One that repeats an earlier point is refused.
 - A repeated name or traffic row is refused, and so are a study with no flights and an annoyance curve that falls.

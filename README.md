@@ -37,6 +37,8 @@ These would give a believable but wrong report. The rules can't catch every such
 
 **Thrust in two units.** Every thrust in a type's profile has to be from half of the lowest thrust in its noise table to one and a half times the highest, even if the type has no flights. So a table from 70 to 100 allows 35 to 150. A table with one thrust allows only that one. Units that are close in size can still pass, and so can a fraction against a table that starts at 0.
 
+**A strip that's spelled two ways** would get its capacity twice, so runways that face each other have to name the same strip. They face each other if their headings are opposite to within 20°, and each starts ahead of the other, at most 60 m to the side of the other's centerline, which runs from its start along its heading. Exactly 20° or 60 m counts. Other runways may share a strip or not, so the slip still passes if both directions are given the same start, or if a heading is rough: on a strip of 3 km, an error of 1.2° is enough.
+
 ## What to expect
 **The levels are for comparing allocations.** A flight's SEL comes from its noise table at its closest approach, corrected for its speed, the shape of its path and the ground's absorption. That's simpler than ECAC Doc 29: the ground is flat, flights don't spread around their tracks, the wind doesn't change a climb, and there are no arrivals. It hasn't been compared with measurements.
 
@@ -48,19 +50,20 @@ These would give a believable but wrong report. The rules can't catch every such
 **Checked on every run.** The search isn't proved. Its answer goes through a check, which is proved to pass an allocation that keeps these rules, and no other. If the search ever broke one, the program would stop and print no report.
 - Each aircraft type has exactly as many whole flights in each period as it has today.
 - Every runway belongs to a strip, and neither a strip nor a runway has more departures in a period than the strip's rate times the hours.
+- Two runways that face each other have no more departures between them than one strip has room for. Working out which face each other is only tested.
 - No flight uses a runway that's closed by its tailwind. Working out which are closed is only tested.
 - No neighborhood's level rises by more than the cap, and no more people are annoyed than today. The levels that are compared are proved to be those at the study's own neighborhoods, for today's traffic and for the allocation. The acoustics, the adding up of flights into a level, and the count of people annoyed are only tested.
 
 **Proved.**
-- A study is only accepted if today's traffic keeps the capacities and uses no closed runway.
-- A study is only accepted if every thrust in its profiles is within the range above, give or take rounding in the 16th digit. Reading the thrusts from the files is only tested.
+- A study is only accepted if today's traffic keeps the capacities and uses no closed runway, and if the runways that were found to face each other are on the same strip.
+- A study is only accepted if every thrust in its profiles is from half of its noise table's lowest to one and a half times the highest, give or take a float's rounding. Reading the thrusts from the files, and the rule for a table with one thrust, are only tested.
 - The search is given the study that was read, and the `--cap` and `--tries` from the command line.
 - A run that succeeds, other than for `--help`, prints the report and the maps of the plan that passed the check, and nothing else. Laying that plan out as tables and maps is only tested.
 - If a file can't be read or the study is refused, nothing goes to standard output and the exit code isn't 0.
 
 The proofs don't say that the program finishes, that it never panics, or that it accepts a good study.
 
-**Only tested.** That's the rest: reading the files, the levels, how good the search is, and every printed figure.
+**Only tested.** That's the rest: reading the files (and so the rule on line breaks), the levels, how good the search is, and every printed figure.
 - test/audit.py takes only the proposed allocation from the built program's report. It works out the limits, levels, tables and maps again from the CSV files, by a model in Python, and compares them. The model shares no code with the program, but it follows the same acoustic method, so it can't show that the method is right.
 - That audit runs on the example, on 100 small random airports and on a large one. slow/largest.sh runs it at the size above. It checks every cell of the example's maps, and a sample of the others'.
 - On the small airports, moving any single flight mustn't help, and no moved flight may be free to go back.

@@ -171,6 +171,39 @@ test "a strip that's spelled two ways doesn't get its capacity twice" with scena
   )
 }
 
+test "runways that are 61 m apart may have a strip each" with scenarios {
+  with_files(with_runway_27("27R", 61), () => {
+    result = run_command("s --cap 3")
+    expect result.exit_code == 0 and result.stdout.starts_with("""
+      == Summary ==
+      Departures      90 in 10 hours, with 40 moved
+      Highly annoyed  6,885.5 people today, 107.1 as proposed (-98.4%)
+      Largest rise    2.92 dB, with a cap of 3.00 dB
+
+      == Allocation ==
+      Period  Aircraft  Runway  Track  Today  Proposed
+      calm    jet       09      east      25        41
+      calm    jet       27      west      25        49
+      calm    jet       18      south     40         0
+
+      == Runway use ==
+      Period  Strip  Today  Proposed  Capacity
+      calm    09/27     25        41        60
+      calm    27R       25        49        60
+      calm    18/36     40         0        60
+
+      == Neighborhoods that gain ==
+      Name       People  Today dB  Proposed dB  Change dB  Annoyed +/-
+      Southtown  20,000     56.99        27.19     -29.80     -6,797.1
+
+      == Neighborhoods that lose ==
+      Name       People  Today dB  Proposed dB  Change dB  Annoyed +/-
+      Westgate      100     51.03        53.95      +2.92         +5.8
+      Eastfield     300     51.05        53.19      +2.15        +12.9
+      """)
+  })
+}
+
 test "a reader that goes away ends the tool with 141" with scenarios {
   with_study(() => {
     process = start_command("s --cap 1")

@@ -76,6 +76,8 @@ pub fn read_study(files: Files) -> Study {
 }
 
 fn read_runways(text: Str) -> (List<Strip>, List<Runway>, Names) {
+  claim if succeeds { facing_runways_share_strips(result.1) }
+
   var strips = List<Strip>(), strip_names = Names("strip", "runways.csv")
   var runways = List<Runway>(), names = Names("runway", "runways.csv")
   for (source, row) in sheet.rows<RunwayRow>("runways.csv", text) {
@@ -88,7 +90,18 @@ fn read_runways(text: Str) -> (List<Strip>, List<Runway>, Names) {
     }
 
     start = Point { x: row.x_m, y: row.y_m }
-    runways.push(Runway { name, strip, start, heading_deg, max_tailwind_kt })
+    runway = Runway { name, strip, start, heading_deg, max_tailwind_kt }
+
+    // A strip that was spelled two ways would get its capacity twice.
+    clash = runways.first_where(earlier => earlier.strip != strip and earlier.faces(runway))
+    if clash is some(other) {
+      fail source.mistake(
+        "runways \"{other.name}\" and \"{name}\" face each other, so they need the same strip, but "
+          + "have \"{strips[other.strip].name}\" and \"{row.strip}\""
+      )
+    }
+
+    runways.push(runway)
   }
 
   (strips, runways, names)

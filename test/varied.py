@@ -7,7 +7,9 @@ arguments are the first seed and the one after the last.
 """
 import csv
 import math
+import os
 import random
+import subprocess
 import sys
 from collections import Counter
 
@@ -134,14 +136,24 @@ def expect_no_easy_gain(study, cap, findings):
                 assert annoyed > findings.annoyed_as_proposed, f"{left} can go back to {taken}"
 
 
+def write_study(origin):
+    """Draws until no runways face each other on different strips. Any such study must be refused."""
+    while True:
+        write_airport(origin)
+        write_fleet()
+        write_surroundings(origin)
+        write_traffic()
+        if all(a["strip"] == b["strip"] for a, b in Study(".").facing_pairs()):
+            return
+        run = subprocess.run([os.environ["PROGRAM"], ".", "--cap", "3"], capture_output=True, text=True)
+        assert (run.returncode, run.stdout) == (1, "") and "face each other" in run.stderr, run
+
+
 for seed in range(FIRST_SEED, END_SEED):
     rng = random.Random(seed)
     center, cap_db = near([0, 0], 1e6), rng.choice([0, 0.01, 0.75, 3, 100])
-    write_airport(center)
-    write_fleet()
-    write_surroundings(center)
-    write_traffic()
     try:
+        write_study(center)
         expect_no_easy_gain(Study("."), cap_db, audit(".", cap_db, cell_step=23))
     except Exception:
         print(f"seed {seed} failed")
