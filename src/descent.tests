@@ -1,7 +1,7 @@
 import ./exposure { Exposure }
 import ./plan { Cap }
 import ./samples { calm, curve_through, jet, on_two_strips, town_and_village }
-import ./study { Allocation, HourlyRate, Hours, Study }
+import ./study { Allocation, Ban, HourlyRate, Hours, Study }
 
 fn descended(study: Study, cap: Cap) -> Allocation {
   exposure = Exposure.of_neighborhoods(study)
@@ -27,6 +27,18 @@ test "loud and quiet aircraft change places when both strips are full" {
   loud = jet([(0.0, 1000.0, 160.0, 100.0), (1000.0, 1000.0, 160.0, 100.0)])
   study = Study { ..study, fleet: study.fleet + [loud], today: [[[0, 50], [50, 0]]] }
   expect descended(study, 20) == [[[50, 0], [0, 50]]]
+}
+
+test "a banned type neither moves for its own sake nor makes room for another" {
+  var study = each(town_and_village(), on_two_strips(5, 5))
+  loud = jet([(0.0, 1000.0, 160.0, 100.0), (1000.0, 1000.0, 160.0, 100.0)])
+  study = Study { ..study, fleet: study.fleet + [loud], today: [[[0, 50], [50, 0]]] }
+  study.bans = [Ban { period: none, aircraft: 1, runway: 1, track: none }]
+  expect descended(study, 20) == study.today
+
+  study.bans = [Ban { period: none, aircraft: 0, runway: none, track: 0 }]
+  has_room = study.strips.size == 1
+  expect descended(study, 20) == if has_room { [[[0, 50], [0, 50]]] } else { study.today }
 }
 
 test "the best count is found beyond a rise, and a tie moves nothing" {

@@ -1,5 +1,5 @@
 // An allocation that the search is working on, and the moves that change it. Every move keeps the
-// flight counts, the capacities and the tailwind limits. The cap is left to the caller.
+// flight counts, the capacities, the tailwind limits and the bans. The cap is left to the caller.
 import ./exposure { Exposure }
 import ./flight { decibels_of, energy_of }
 import ./plan { Cap, cap_db, strip_load }
@@ -9,8 +9,9 @@ import ./study { Allocation, Study }
 pub data Problem {
   study: read Study,
   exposure: read Exposure,
-  open_tracks: List<List<Size>>,  // by period
-  limits: List<F64>,              // the most energy that each neighborhood may get
+  open_tracks: List<List<Size>>,           // by period
+  allowed_tracks: List<List<List<Size>>>,  // those that aren't banned, by period and aircraft type
+  limits: List<F64>,                       // the most energy that each neighborhood may get
 }
 
 // This is less than the rounding that a Plan allows, so that what fits here is always approved.
@@ -22,9 +23,15 @@ pub fn Problem.new(study: read Study, exposure: read Exposure, cap: Cap) -> Prob
     study.periods.size,
     period => tracks.filter(track => study.is_track_open(period, track)),
   )
+  allowed_tracks = List.filled_by(study.periods.size, period => {
+    List.filled_by(study.fleet.size, aircraft => {
+      open_tracks[period].filter(track => not study.is_banned(period, aircraft, track))
+    })
+  })
+
   factor = energy_of(cap_db(cap) + rounding_db)
   limits = exposure.energies(study.today).map(energy => energy * factor)
-  Problem { study, exposure, open_tracks, limits }
+  Problem { study, exposure, open_tracks, allowed_tracks, limits }
 }
 
 // Returns how many of a neighborhood's people would be annoyed by this energy. When its loudest
@@ -89,12 +96,13 @@ pub fn Draft.keeps_cap(self, problem: Problem) -> Bool {
   every i, energy in @energies { energy <= problem.limits[i] }
 }
 
-// Returns how many flights the move can take, given the flights that there are and the strips'
-// room.
+// Returns how many flights the move can take, given the flights that there are, the bans and the
+// strips' room.
 pub fn Draft.most_flights(self, problem: Problem, move: Move) -> Int {
   study = problem.study
   var most = Int.max_value()
   for shift in move.shifts {
+    if not problem.allowed_tracks[move.period][shift.aircraft].has(shift.to) { return 0 }
     most = min(most, @allocation[move.period][shift.aircraft][shift.from])
     strip = study.strip_of(shift.to)
     gain = move.shifts.count(other => study.strip_of(other.to) == strip)

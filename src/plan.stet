@@ -14,6 +14,7 @@ const rounding_db = 1e-9
 pub type Breach =
   | flights_changed
   | tailwind(period: Size, track: Size)
+  | banned
   | capacity(period: Size, strip: Size, flights: Int)
   | rise(neighborhood: Size)
   | more_annoyed
@@ -86,6 +87,45 @@ pub fn tailwind_breach(study: Study, allocation: Allocation) -> Breach? {
   }
 
   none
+}
+
+// A blank cell matches anything.
+spec fn matches(cell: Size?, value: Int) -> Bool {
+  if cell is some(filled) { filled == value }
+}
+
+spec fn is_forbidden(study: Study, period: Int, aircraft: Int, track: Int) -> Bool {
+  study.tracks.get(track) is some(details) and any ban in study.bans {
+    matches(ban.period, period)
+      and matches(ban.aircraft, aircraft)
+      and matches(ban.runway, details.runway)
+      and matches(ban.track, track)
+  }
+}
+
+// No flight matches all the filled cells of any ban.
+pub spec fn keeps_bans(study: Study, allocation: Allocation) -> Bool {
+  every period, by_aircraft in allocation {
+    every aircraft, by_track in by_aircraft {
+      every track, flights in by_track {
+        flights == 0 or not is_forbidden(study, period, aircraft, track)
+      }
+    }
+  }
+}
+
+fn breaks_a_ban(study: Study, allocation: Allocation) -> Bool {
+  claim result == not keeps_bans(study, allocation)
+
+  for period, by_aircraft in allocation {
+    for aircraft, by_track in by_aircraft {
+      for track, flights in by_track {
+        if flights != 0 and study.is_banned(period, aircraft, track) { return true }
+      }
+    }
+  }
+
+  false
 }
 
 spec fn uses_strip(study: Study, track: Int, strip: Int) -> Bool {
@@ -242,6 +282,7 @@ pub type Plan {
 }
   claim keeps_flights(@study, @allocation)
   claim keeps_tailwinds(@study, @allocation)
+  claim keeps_bans(@study, @allocation)
   claim keeps_capacities(@study, @allocation)
   claim no_runway_is_overfull(@study, @allocation)
   claim no_facing_pair_is_overfull(@study, @allocation)
@@ -268,6 +309,7 @@ pub fn approve(
   // Nothing is refused that keeps the rules.
   claim if keeps_flights(study, old allocation)
       and keeps_tailwinds(study, old allocation)
+      and keeps_bans(study, old allocation)
       and keeps_capacities(study, old allocation)
       and keeps_cap(exposure.levels(study.today), exposure.levels(old allocation), cap)
       and burden(study, exposure.levels(old allocation))
@@ -277,6 +319,7 @@ pub fn approve(
 
   if not has_same_flights(study, allocation) { fail Breach.flights_changed }
   if tailwind_breach(study, allocation) is some(breach) { fail breach }
+  if breaks_a_ban(study, allocation) { fail Breach.banned }
   if capacity_breach(study, allocation) is some(breach) { fail breach }
   before = exposure.levels(study.today)
   after = exposure.levels(allocation)

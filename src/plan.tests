@@ -1,5 +1,5 @@
 import ./samples { calm, town_and_village }
-import ./study { Period }
+import ./study { Ban, Period }
 
 fn approves(study: Study, cap: Cap, allocation: Allocation) -> Bool {
   approve(study, Exposure.of_neighborhoods(study), cap, allocation).allocation == allocation
@@ -24,6 +24,33 @@ test "not even one flight may take off with too much tailwind" {
   study = Study { ..town_and_village(), periods: [easterly], today: [[[100, 0]]] }
   expect approves(study, 100, [[[100, 0]]])
   expect approves(study, 100, [[[99, 1]]]) fails :tailwind(0, 1)
+}
+
+test "not even one flight may go where all the filled cells of a ban match" {
+  blank = Ban { period: none, aircraft: none, runway: none, track: none }
+  (ban, is_broken) = each(
+    (Ban { ..blank, runway: 1 }, true),
+    (Ban { ..blank, track: 1 }, true),
+    (Ban { period: 1, aircraft: 0, runway: 1, track: 1 }, true),
+    (Ban { ..blank, period: 0, runway: 1 }, false),
+    (Ban { ..blank, aircraft: 1, track: 1 }, false),
+  )
+  sample = town_and_village()
+  study = Study {
+    ..sample,
+    periods: [calm(24), calm(24)],
+    fleet: sample.fleet + sample.fleet,
+    today: [[[9, 0], [9, 0]], [[9, 0], [9, 0]]],
+    neighborhoods: [sample.neighborhoods[0]],
+    bans: [Ban { ..blank, period: 0, track: 1 }, ban],
+  }
+
+  allocation: Allocation = [[[9, 0], [9, 0]], [[8, 1], [9, 0]]]
+  if is_broken {
+    expect approves(study, 100, allocation) fails :banned
+  } else {
+    expect approves(study, 100, allocation)
+  }
 }
 
 test "both directions of a strip share its capacity" {

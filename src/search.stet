@@ -87,10 +87,10 @@ fn try_from(problem: Problem, best: Draft, number: Int) -> Draft {
 // type come back the other way, since a full strip has no room otherwise.
 fn scatter(problem: Problem, edit draft: Draft, edit rng: random.Rng) {
   fleet_size = problem.study.fleet.size
-  for period, open_tracks in problem.open_tracks {
-    for aircraft in 0..fleet_size {
-      for from in open_tracks {
-        to = open_tracks[rng.below(open_tracks.size)]
+  for period, by_aircraft in problem.allowed_tracks {
+    for aircraft, tracks in by_aircraft {
+      for from in tracks {
+        to = tracks[rng.below(tracks.size)]
         if to == from or draft.allocation[period][aircraft][from] == 0 { continue }
         var move = Move { period, shifts: [Shift { aircraft, from, to }] }
         if rng.chance(0.5) {

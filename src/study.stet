@@ -12,6 +12,7 @@ pub data Study {
   neighborhoods: List<Neighborhood>,
   annoyance: Annoyance,
   today: Allocation,
+  bans: List<Ban> = [],
 }
   where every runway in runways { runway.strip < strips.size },
     every track in tracks { track.runway < runways.size },
@@ -35,6 +36,9 @@ pub data Track { name: Text, runway: Size, route: Route }
 pub data Period { name: Text, hours: Hours, wind_from_deg: F64, wind_kt: F64, penalty_db: F64 }
 
 pub data Neighborhood { name: Text, place: Point, population: Int }
+
+// Forbids every flight that matches all the parts that it has.
+pub data Ban { period: Size?, aircraft: Size?, runway: Size?, track: Size? }
 
 // The number of departures, by period, then aircraft type, then track.
 pub type Allocation = List<List<List<Int>>>
@@ -92,6 +96,18 @@ pub fn Runway.is_open(self, period: Period) -> Bool {
 
 pub fn Study.is_track_open(self, period: Size, track: Size) -> Bool {
   @runways[@tracks[track].runway].is_open(@periods[period])
+}
+
+pub fn Ban.forbids(self, period: Size, aircraft: Size, runway: Size, track: Size) -> Bool {
+  (@period else period) == period
+    and (@aircraft else aircraft) == aircraft
+    and (@runway else runway) == runway
+    and (@track else track) == track
+}
+
+pub fn Study.is_banned(self, period: Size, aircraft: Size, track: Size) -> Bool {
+  runway = @tracks[track].runway
+  @bans.any(ban => ban.forbids(period, aircraft, runway, track))
 }
 
 pub fn to_float(amount: Amount) -> F64 { F64(amount.units) / 10_000.0 }

@@ -22,14 +22,14 @@ pub fn sweep<G: Guide>(problem: Problem, guide: G, edit draft: Draft) -> Bool {
   draft.recount(problem)
   fleet_size = problem.study.fleet.size
   var gradient = guide.gradient(problem, draft), has_moved = false
-  for period, open_tracks in problem.open_tracks {
+  for period, by_aircraft in problem.allowed_tracks {
     var prices = List.filled_by(fleet_size, aircraft => track_prices(problem, gradient, aircraft))
-    for aircraft in 0..fleet_size {
-      for from in open_tracks {
+    for aircraft, tracks in by_aircraft {
+      for from in tracks {
         if draft.allocation[period][aircraft][from] == 0 { continue }
         prices[aircraft] = track_prices(problem, gradient, aircraft)
         var is_stale = false
-        for to in open_tracks.sorted_by(track => prices[aircraft][track]) {
+        for to in tracks.sorted_by(track => prices[aircraft][track]) {
           shift = Shift { aircraft, from, to }
           if to != from and offer(problem, guide, prices, period, shift, edit draft) {
             is_stale = true
@@ -115,7 +115,7 @@ fn cheapest_exits(
   for aircraft, by_track in draft.allocation[move.period] {
     for from, flights in by_track {
       if flights == 0 or study.strip_of(from) != strip { continue }
-      for to in problem.open_tracks[move.period] {
+      for to in problem.allowed_tracks[move.period][aircraft] {
         price = prices[aircraft][to] - prices[aircraft][from]
         edit exit = exits[study.strip_of(to)]
         if exit is some((lowest, _)) and lowest <= price { continue }
