@@ -30,7 +30,13 @@ fn read_files(folder: Path) -> Files {
     periods: io.read_text("{folder}/periods.csv"),
     traffic: io.read_text("{folder}/traffic.csv"),
     annoyance: io.read_text("{folder}/annoyance.csv"),
+    bans: read_if_there("{folder}/bans.csv"),
   }
+}
+
+// Reading a link that leads nowhere fails with `missing` too, but that file is there.
+fn read_if_there(path: Path) -> Text? {
+  if io.exists(path) { io.read_text(path) } else { none }
 }
 
 fn run(options: Options) -> Text {

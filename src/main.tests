@@ -1,12 +1,12 @@
 // These tests run the real main on a simulated machine.
 import server/scenarios { CommandResult, run_command, start_command, write_file }
-import ./samples { three_runway_files, town_and_village_files }
+import ./samples { banned_files, three_runway_files, town_and_village_files }
 
 fn with_study(scene: fn()) { with_files(town_and_village_files(), scene) }
 
 // Runs a test's commands on a machine that has the sample study in the folder "s".
 fn with_files(sample: Files, scene: fn()) {
-  files: List<(Str, [u8])> = [
+  var files: List<(Str, [u8])> = [
     ("s/runways.csv", sample.runways),
     ("s/tracks.csv", sample.tracks),
     ("s/profiles.csv", sample.profiles),
@@ -16,6 +16,7 @@ fn with_files(sample: Files, scene: fn()) {
     ("s/traffic.csv", sample.traffic),
     ("s/annoyance.csv", sample.annoyance),
   ]
+  if sample.bans is some(bans) { files.push(("s/bans.csv", bans)) }
   scenarios.run(main, autostart: false, files: files, scene)
 }
 
@@ -202,6 +203,74 @@ test "runways that are 61 m apart may have a strip each" with scenarios {
       Eastfield     300     51.05        53.19      +2.15        +12.9
       """)
   })
+}
+
+// `tables` is all of the report that comes before the maps.
+fn expect_report(files: Files, cap: Int, tables: Str) {
+  with_files(files, () => {
+    result = run_command("s --cap {cap}")
+    expect result.exit_code == 0 and result.stdout.cut_text("\n\n== Map").0 == tables
+  })
+}
+
+test "bans keep a type off a runway, and every type off a track at night" with scenarios {
+  expect_report(banned_files(), 3, """
+    == Summary ==
+    Departures      21 in 6 hours, with 5 moved
+    Highly annoyed  6,158.9 people today, 5,197.1 as proposed (-15.6%)
+    Largest rise    2.90 dB, with a cap of 3.00 dB
+    Restrictions    0 exits, 2 bans
+
+    == Allocation ==
+    Period  Aircraft  Runway  Track  Today  Proposed
+    day     jet       09      east       2         0
+    day     jet       18      south     12        14
+    day     heavy     09      east       3         0
+    day     heavy     27      west       1         4
+    night   jet       09      east       2         2
+    night   jet       27      west       1         1
+
+    == Runway use ==
+    Period  Strip  Today  Proposed  Capacity
+    day     09/27      6         4        24
+    day     18/36     12        14        24
+    night   09/27      3         3        12
+
+    == Neighborhoods that gain ==
+    Name       People  Today dB  Proposed dB  Change dB  Annoyed +/-
+    Eastfield  20,000     54.83        52.30      -2.54     -1,015.3
+
+    == Neighborhoods that lose ==
+    Name       People  Today dB  Proposed dB  Change dB  Annoyed +/-
+    Westgate      900     50.94        53.84      +2.90        +52.1
+    Southtown     100     53.99        54.66      +0.67         +1.3
+    """)
+}
+
+test "a bans.csv with only its header adds a line to the summary, and no more" with scenarios {
+  with_study(() => {
+    plain = run_command("s --cap 3").stdout
+    write_file("s/bans.csv", "period,aircraft,runway,track\n")
+    expect run_command("s --cap 3").stdout
+      == plain.replace("3.00 dB\n", "3.00 dB\nRestrictions    0 exits, 0 bans\n")
+  })
+}
+
+test "a flight today that a ban forbids is refused" with scenarios {
+  var files = banned_files()
+  files.traffic += "night,jet,south,1\n"
+  expect_refused(
+    files,
+    `traffic.csv: line 3 of bans.csv forbids the flights of "jet" from runway "18" on track `
+      + `"south" in "night", on line 9`,
+  )
+}
+
+test "a misspelled ban is refused" with scenarios {
+  expect_refused(
+    Files { ..banned_files(), bans: "period,aircraft,runway,track\n,haevy,18,\n" },
+    `bans.csv: aircraft "haevy" isn't in profiles.csv, on line 2`,
+  )
 }
 
 test "a reader that goes away ends the tool with 141" with scenarios {

@@ -6,13 +6,14 @@ import ./curve { Curve, Knot }
 import ./flight { Point }
 import ./plan
 import ./reading_fleet { Decibels, read_fleet }
+import ./reading_restrictions { Known, read_bans }
 import ./sheet { Mistake, Name, Names, Source }
 import ./study {
-  Allocation, HourlyRate, Hours, Neighborhood, Period, Runway, Strip, Study, Track,
+  Allocation, Ban, HourlyRate, Hours, Neighborhood, Period, Runway, Strip, Study, Track,
   facing_runways_share_strips,
 }
 
-// The text of each file.
+// The text of each file, or none for an optional one that isn't there.
 pub data Files {
   runways: Text,
   tracks: Text,
@@ -22,6 +23,7 @@ pub data Files {
   periods: Text,
   traffic: Text,
   annoyance: Text,
+  bans: Text? = none,
 }
 
 // These ranges are far wider than any real airport needs. They keep the arithmetic finite.
@@ -69,8 +71,28 @@ pub fn read_study(files: Files) -> Study {
   (periods, period_names) = read_periods(files.periods)
   neighborhoods = read_neighborhoods(files.neighborhoods)
   annoyance = read_annoyance(files.annoyance)
-  today = read_traffic(files.traffic, period_names, aircraft_names, track_names)
-  study = Study { strips, runways, tracks, fleet, periods, neighborhoods, annoyance, today }
+  known = Known {
+    periods: period_names,
+    fleet: aircraft_names,
+    runways: runway_names,
+    tracks: track_names,
+  }
+
+  bans = if files.bans is some(text) { read_bans(text, known, tracks) } else { [] }
+  today = read_traffic(files.traffic, known, tracks, bans)
+  study = Study {
+    strips,
+    runways,
+    tracks,
+    fleet,
+    periods,
+    neighborhoods,
+    annoyance,
+    today,
+    bans: bans.map(((_, ban)) => ban),
+    has_bans_file: files.bans is not none,
+  }
+
   check_today(study)
   study
 }
@@ -191,16 +213,28 @@ fn read_annoyance(text: Str) -> Annoyance {
   Annoyance { percent_by_level }
 }
 
-fn read_traffic(text: Str, periods: Names, fleet: Names, tracks: Names) -> Allocation {
-  var today =
-    List.filled(periods.count(), List.filled(fleet.count(), List.filled(tracks.count(), 0)))
+fn read_traffic(text: Str, known: Known, tracks: [Track], bans: [(Source, Ban)]) -> Allocation {
+  var today = List.filled(
+    known.periods.count(),
+    List.filled(known.fleet.count(), List.filled(tracks.size, 0)),
+  )
   var seen = Set<(Size, Size, Size)>(), total = 0
   for (source, row) in sheet.rows<TrafficRow>("traffic.csv", text) {
-    period = periods.find(source, row.period)
-    aircraft = fleet.find(source, row.aircraft)
-    track = tracks.find(source, row.track)
+    period = known.periods.find(source, row.period)
+    aircraft = known.fleet.find(source, row.aircraft)
+    track = known.tracks.find(source, row.track)
     if seen.has((period, aircraft, track)) {
       fail source.mistake("this period, aircraft and track are listed twice")
+    }
+
+    runway = tracks[track].runway
+    if row.flights > 0
+        and bans.first_where(((_, ban)) => ban.forbids(period, aircraft, runway, track))
+          is some((first, _)) {
+      fail source.mistake(
+        "line {first.line} of bans.csv forbids the flights of \"{row.aircraft}\" from runway "
+          + "\"{known.runways.name(runway)}\" on track \"{row.track}\" in \"{row.period}\""
+      )
     }
 
     seen.add((period, aircraft, track))

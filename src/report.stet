@@ -30,15 +30,16 @@ fn summary(plan: Plan) -> Text {
   for i, level in plan.after { largest_rise = max(largest_rise, level - plan.before[i]) }
 
   hours = study.hours().text().without_trailing_zeros().with_commas()
-  section(
-    "Summary",
-    [:left, :left],
-    [
-      ["Departures", "{flights.with_commas()} in {hours} hours, with {moved.with_commas()} moved"],
-      ["Highly annoyed", "{people(before)} people today, {people(after)} as proposed ({outcome})"],
-      ["Largest rise", "{largest_rise.to_fixed(2)} dB, with a cap of {plan.cap} dB"],
-    ],
-  )
+  var rows: List<List<Text>> = [
+    ["Departures", "{flights.with_commas()} in {hours} hours, with {moved.with_commas()} moved"],
+    ["Highly annoyed", "{people(before)} people today, {people(after)} as proposed ({outcome})"],
+    ["Largest rise", "{largest_rise.to_fixed(2)} dB, with a cap of {plan.cap} dB"],
+  ]
+  if study.has_bans_file {
+    rows.push(["Restrictions", "0 exits, {study.bans.size.with_noun("ban")}"])
+  }
+
+  section("Summary", [:left, :left], rows)
 }
 
 fn allocation_table(plan: Plan) -> Text {

@@ -107,3 +107,27 @@ pub fn three_runway_files() -> Files {
     annoyance: "level_db,percent_annoyed\n40,0\n70,60\n",
   }
 }
+
+// The three runways, with most people to the east, a heavy type beside the jet, and two bans.
+pub fn banned_files() -> Files {
+  var files = three_runway_files()
+  files.profiles += "heavy,0,0,0,100\nheavy,1800,0,155,100\n"
+    + "heavy,5000,376,170,85\nheavy,30000,2320,280,80\n"
+  files.noise += "heavy,70,60,105\nheavy,70,1200,82.5\nheavy,70,7600,60\n"
+    + "heavy,100,60,111\nheavy,100,1200,88.5\nheavy,100,7600,66\n"
+  Files {
+    ..files,
+    neighborhoods: three_places(20_000, 100, 900),
+    periods: "period,hours,wind_from_deg,wind_kt,penalty_db\nday,4,0,0,0\nnight,2,0,0,10\n",
+    traffic: "period,aircraft,track,flights\nday,jet,east,2\nday,jet,south,12\n"
+      + "day,heavy,east,3\nday,heavy,west,1\nday,heavy,south,0\n"
+      + "night,jet,east,2\nnight,jet,west,1\n",
+    bans: "period,aircraft,runway,track\n,heavy,18,\nnight,,,south\n",
+  }
+}
+
+// Returns a neighborhoods.csv with these populations under the three runways' tracks.
+pub fn three_places(east: Int, south: Int, west: Int) -> Text {
+  "neighborhood,x_m,y_m,population\n"
+    + "Eastfield,7000,0,{east}\nSouthtown,0,-6000,{south}\nWestgate,-7000,0,{west}\n"
+}

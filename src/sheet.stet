@@ -13,6 +13,32 @@ pub fn Source.mistake(self, message: Str) -> Mistake {
 // Returns each row with its source. There's at least one. Columns may be in any order, and those
 // that T doesn't name are ignored.
 pub fn rows<T: csv.Csv + Owned>(file: Str, text: Str) -> List<(Source, T)> {
+  found = rows_below_header<T>(file, text)
+  if found.is_empty() { fail Mistake { message: "{file}: there are no rows" } }
+  found
+}
+
+// Like `rows`, for a file that may have only its header.
+pub fn rows_if_any<T: csv.Csv + Owned>(file: Str, text: Str) -> List<(Source, T)> {
+  found = rows_below_header<T>(file, text)
+
+  // A lone row that lacks its header would otherwise be taken for one, and vanish.
+  for column in csv.column_names<T>() {
+    if not has_column(text, column) {
+      fail Mistake { message: "{file}: {column}: there's no column with this name" }
+    }
+  }
+
+  found
+}
+
+// A header that isn't CSV has no columns. Reading the rows says what's wrong with it.
+pub fn has_column(text: Str, column: Str) -> Bool {
+  reader = csv.named_reader(text, ',') catch _ { return false }
+  reader.names.any(name => name.trim() == column)
+}
+
+fn rows_below_header<T: csv.Csv + Owned>(file: Str, text: Str) -> List<(Source, T)> {
   // In CSV, two stray quotes make one cell of all that's between them, and those rows would vanish.
   for index, line in text.lines() {
     if starts_a_cell_with_a_line_break(line) {
@@ -34,7 +60,6 @@ pub fn rows<T: csv.Csv + Owned>(file: Str, text: Str) -> List<(Source, T)> {
     fail Mistake { message: "{file}: {e}" }
   }
 
-  if found.is_empty() { fail Mistake { message: "{file}: there are no rows" } }
   found
 }
 
@@ -65,3 +90,5 @@ pub fn Names.find(self, source: Source, name: Str) -> Size {
 }
 
 pub fn Names.count(self) -> Size { @numbers.size }
+
+pub fn Names.name(self, number: Size) -> Text { @numbers.keys()[number] }

@@ -13,6 +13,7 @@ pub data Study {
   annoyance: Annoyance,
   today: Allocation,
   bans: List<Ban> = [],
+  has_bans_file: Bool = false,  // which may have no rows
 }
   where every runway in runways { runway.strip < strips.size },
     every track in tracks { track.runway < runways.size },

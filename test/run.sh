@@ -42,5 +42,19 @@ expect_text err 'the output is incomplete'
 expect_exit 2 "$PROGRAM" missing --cap 1
 expect_text err 'no such file or folder'
 
+# An optional file that's there but can't be read mustn't count as absent.
+mkdir study
+cp "$example"/*.csv study
+echo 'period,aircraft,runway,track' > outside.csv
+for name in bans.csv; do
+  for make in 'mkdir' 'ln -s nowhere' 'ln -s ../outside.csv' "ln -s $name" 'printf "\377" >'; do
+    rm -f "study/$name"
+    eval "$make study/$name"
+    expect_exit 2 "$PROGRAM" study --cap 1
+    expect_text err "$name"
+    rm -r "study/$name"
+  done
+done
+
 expect_exit 0 "$PROGRAM" --help
 expect_text out usage
