@@ -13,6 +13,7 @@ const rounding_db = 1e-9
 
 pub type Breach =
   | flights_changed
+  | exits_changed
   | tailwind(period: Size, track: Size)
   | banned
   | capacity(period: Size, strip: Size, flights: Int)
@@ -20,29 +21,97 @@ pub type Breach =
   | more_annoyed
 
 // Each aircraft type has as many flights in each period as it has today, and no count is negative.
-pub spec fn keeps_flights(study: Study, allocation: Allocation) -> Bool {
-  allocation.size == study.today.size and every period, by_aircraft in allocation {
-    by_aircraft.size == study.today[period].size and every aircraft, by_track in by_aircraft {
+pub spec fn keeps_flights(study: Study, today: Allocation, allocation: Allocation) -> Bool {
+  allocation.size == today.size and every period, by_aircraft in allocation {
+    by_aircraft.size == today[period].size and every aircraft, by_track in by_aircraft {
       by_track.size == study.tracks.size
-        and by_track.sum() == study.today[period][aircraft].sum()
+        and by_track.sum() == today[period][aircraft].sum()
         and every flights in by_track { flights >= 0 }
     }
   }
 }
 
-fn has_same_flights(study: Study, allocation: Allocation) -> Bool {
-  claim result == keeps_flights(study, allocation)
+fn has_same_flights(study: Study, today: Allocation, allocation: Allocation) -> Bool {
+  claim result == keeps_flights(study, today, allocation)
 
-  if allocation.size != study.today.size { return false }
+  if allocation.size != today.size { return false }
   for period, by_aircraft in allocation {
-    if by_aircraft.size != study.today[period].size { return false }
+    if by_aircraft.size != today[period].size { return false }
     for aircraft, by_track in by_aircraft {
       if by_track.size != study.tracks.size or by_track.any(flights => flights < 0) { return false }
-      if by_track.sum() != study.today[period][aircraft].sum() { return false }
+      if by_track.sum() != today[period][aircraft].sum() { return false }
     }
   }
 
   true
+}
+
+spec fn only_on(tracks: [Size], allocation: Allocation) -> Bool {
+  every by_aircraft in allocation {
+    every by_track in by_aircraft {
+      every track, flights in by_track { flights == 0 or tracks.has(track) }
+    }
+  }
+}
+
+fn stays_on(tracks: [Size], allocation: Allocation) -> Bool {
+  claim result == only_on(tracks, allocation)
+
+  for by_aircraft in allocation {
+    for by_track in by_aircraft {
+      for track, flights in by_track {
+        if flights != 0 and not tracks.has(track) { return false }
+      }
+    }
+  }
+
+  true
+}
+
+spec fn is_sum_of(parts: [Allocation], allocation: Allocation) -> Bool {
+  every period, by_aircraft in allocation {
+    every aircraft, by_track in by_aircraft {
+      every track, flights in by_track {
+        flights == parts.sum(part => part[period][aircraft][track])
+      }
+    }
+  }
+}
+
+fn adds_up_to(parts: [Allocation], allocation: Allocation) -> Bool {
+  for period, by_aircraft in allocation {
+    for aircraft, by_track in by_aircraft {
+      for track, flights in by_track {
+        if flights != parts.sum(part => part[period][aircraft][track]) { return false }
+      }
+    }
+  }
+
+  true
+}
+
+// Each exit keeps its own flights, on tracks that serve it, and between them the exits have all the
+// flights on each track.
+pub spec fn keeps_exits(study: Study, allocation: Allocation, by_exit: [Allocation]) -> Bool {
+  keeps_flights(study, study.today, allocation)
+    and by_exit.size == study.exits.size
+    and every i, exit in study.exits {
+      keeps_flights(study, exit.today, by_exit[i]) and only_on(exit.tracks, by_exit[i])
+    }
+    and (study.exits.is_empty() or is_sum_of(by_exit, allocation))
+}
+
+fn has_same_exits(study: Study, allocation: Allocation, by_exit: [Allocation]) -> Bool {
+  proved require keeps_flights(study, study.today, allocation)
+  claim result == keeps_exits(study, allocation, by_exit)
+
+  if by_exit.size != study.exits.size { return false }
+  for i, exit in study.exits {
+    if not has_same_flights(study, exit.today, by_exit[i]) { return false }
+    if not stays_on(exit.tracks, by_exit[i]) { return false }
+  }
+
+  study.exits.is_empty() or adds_up_to(by_exit, allocation)
 }
 
 spec fn is_open(study: Study, period: Int, track: Int) -> Bool {
@@ -173,7 +242,7 @@ pub spec fn no_runway_is_overfull(study: Study, allocation: Allocation) -> Bool 
 
 // A runway's flights are among its strip's.
 proof fn strips_limit_runways(study: Study, allocation: Allocation) {
-  require keeps_flights(study, allocation), keeps_capacities(study, allocation)
+  require keeps_flights(study, study.today, allocation), keeps_capacities(study, allocation)
   claim no_runway_is_overfull(study, allocation)
 
   prove every by_aircraft in allocation {
@@ -209,7 +278,7 @@ pub spec fn no_facing_pair_is_overfull(study: Study, allocation: Allocation) -> 
 
 // Both runways' flights are among those of the strip that they share.
 proof fn strips_limit_facing_pairs(study: Study, allocation: Allocation) {
-  require keeps_flights(study, allocation), keeps_capacities(study, allocation)
+  require keeps_flights(study, study.today, allocation), keeps_capacities(study, allocation)
   require facing_runways_share_strips(study.runways)
   claim no_facing_pair_is_overfull(study, allocation)
 
@@ -277,10 +346,12 @@ pub type Plan {
   pub readonly study: read Study,
   pub readonly cap: Cap,
   pub readonly allocation: Allocation,
+  pub readonly by_exit: List<Allocation>,  // empty if the study has no exits
   pub readonly before: List<F64>,
   pub readonly after: List<F64>,
 }
-  claim keeps_flights(@study, @allocation)
+  claim keeps_flights(@study, @study.today, @allocation)
+  claim keeps_exits(@study, @allocation, @by_exit)
   claim keeps_tailwinds(@study, @allocation)
   claim keeps_bans(@study, @allocation)
   claim keeps_capacities(@study, @allocation)
@@ -298,16 +369,19 @@ pub fn approve(
   exposure: Exposure,
   cap: Cap,
   take allocation: Allocation,
+  take by_exit: List<Allocation> = [],
 ) -> Plan {
   from study
   proved require facing_runways_share_strips(study.runways)
   proved require Exposure.of_neighborhoods(study) returns _
   proved require identical(exposure, Exposure.of_neighborhoods(study))
   claim if succeeds { result.allocation == old allocation and result.cap == cap }
+  claim if succeeds { result.by_exit == old by_exit }
   claim if succeeds { identical(result.study, study) }
 
   // Nothing is refused that keeps the rules.
-  claim if keeps_flights(study, old allocation)
+  claim if keeps_flights(study, study.today, old allocation)
+      and keeps_exits(study, old allocation, old by_exit)
       and keeps_tailwinds(study, old allocation)
       and keeps_bans(study, old allocation)
       and keeps_capacities(study, old allocation)
@@ -317,7 +391,8 @@ pub fn approve(
     succeeds
   }
 
-  if not has_same_flights(study, allocation) { fail Breach.flights_changed }
+  if not has_same_flights(study, study.today, allocation) { fail Breach.flights_changed }
+  if not has_same_exits(study, allocation, by_exit) { fail Breach.exits_changed }
   if tailwind_breach(study, allocation) is some(breach) { fail breach }
   if breaks_a_ban(study, allocation) { fail Breach.banned }
   if capacity_breach(study, allocation) is some(breach) { fail breach }
@@ -327,5 +402,5 @@ pub fn approve(
   if not (burden(study, after) <= burden(study, before)) { fail Breach.more_annoyed }
   proof strips_limit_runways(study, allocation)
   proof strips_limit_facing_pairs(study, allocation)
-  Plan { study, cap, allocation, before, after }
+  Plan { study, cap, allocation, by_exit, before, after }
 }

@@ -1,8 +1,14 @@
 import ./samples { calm, town_and_village }
-import ./study { Ban, Period }
+import ./study { Ban, Exit, Period }
 
-fn approves(study: Study, cap: Cap, allocation: Allocation) -> Bool {
-  approve(study, Exposure.of_neighborhoods(study), cap, allocation).allocation == allocation
+fn approves(
+  study: Study,
+  cap: Cap,
+  allocation: Allocation,
+  by_exit: List<Allocation> = [],
+) -> Bool {
+  plan = approve(study, Exposure.of_neighborhoods(study), cap, allocation, by_exit)
+  plan.allocation == allocation and plan.by_exit == by_exit
 }
 
 test "today's traffic is approved, even with a cap of 0" {
@@ -17,6 +23,24 @@ test "flights can't be lost, added, negative or moved to another period" {
   expect approves(study, 100, [[[-1, 11]], [[9, 1]]]) fails :flights_changed
   expect approves(study, 100, [[[8, 1]], [[9, 2]]]) fails :flights_changed
   expect approves(study, 100, [[[9, 1]]]) fails :flights_changed
+}
+
+test "each flight keeps its exit, on a track that serves it" {
+  exits = [
+    Exit { name: "PORT", tracks: [0], today: [[[30, 0]]] },
+    Exit { name: "LAKE", tracks: [0, 1], today: [[[60, 10]]] },
+  ]
+  study = Study { ..town_and_village(), exits }
+  expect approves(study, 100, [[[80, 20]]], [[[[30, 0]]], [[[50, 20]]]])
+
+  by_exit: List<Allocation> = each(
+    [[[[29, 1]]], [[[51, 19]]]],  // One is on a track that doesn't serve its exit.
+    [[[[29, 0]]], [[[51, 20]]]],  // One has changed its exit.
+    [[[[30, 0]]], [[[60, 10]]]],  // These aren't the flights that are heard.
+    [[[[30, 0]]]],
+    [],
+  )
+  expect approves(study, 100, [[[80, 20]]], by_exit) fails :exits_changed
 }
 
 test "not even one flight may take off with too much tailwind" {

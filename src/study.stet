@@ -12,15 +12,20 @@ pub data Study {
   neighborhoods: List<Neighborhood>,
   annoyance: Annoyance,
   today: Allocation,
+  exits: List<Exit> = [],  // empty if there's no exits.csv
   bans: List<Ban> = [],
   has_bans_file: Bool = false,  // which may have no rows
 }
   where every runway in runways { runway.strip < strips.size },
     every track in tracks { track.runway < runways.size },
-    today.size == periods.size and every by_aircraft in today {
-      by_aircraft.size == fleet.size
-        and every by_track in by_aircraft { by_track.size == tracks.size }
-    }
+    has_shape(today, periods.size, fleet.size, tracks.size),
+    every exit in exits { has_shape(exit.today, periods.size, fleet.size, tracks.size) }
+
+fn has_shape(allocation: Allocation, periods: Size, types: Size, tracks: Size) -> Bool {
+  allocation.size == periods and allocation.all(by_aircraft => {
+    by_aircraft.size == types and by_aircraft.all(by_track => by_track.size == tracks)
+  })
+}
 
 // Hours and rates are exact, so that a capacity is never a flight short through rounding.
 pub type Amount = Decimal(4)
@@ -37,6 +42,9 @@ pub data Track { name: Text, runway: Size, route: Route }
 pub data Period { name: Text, hours: Hours, wind_from_deg: F64, wind_kt: F64, penalty_db: F64 }
 
 pub data Neighborhood { name: Text, place: Point, population: Int }
+
+// Where flights leave the airspace, the tracks that serve it, and its part of today's traffic.
+pub data Exit { name: Text, tracks: List<Size>, today: Allocation }
 
 // Forbids every flight that matches all the parts that it has.
 pub data Ban { period: Size?, aircraft: Size?, runway: Size?, track: Size? }
