@@ -48,3 +48,131 @@ pub fn fewest_moves(today: Shares, tracks: [List<Size>], places: [Int]) -> Share
 }
 
 data Edge { from: Int, to: Int, capacity: Int, cost: u32 = 0 }
+
+// Shares that follow a search, which only decides how many flights each track gets.
+pub type Sharing {
+  today: Shares,
+  tracks: List<List<Size>>,  // those that each exit's flights may take
+  pub readonly shares: Shares,
+  pub readonly targets: List<List<Size>> = [],  // where each track can send a place
+}
+
+// Flights may go to any of their exit's tracks, or only from where they were moved to where they
+// are today.
+pub type Way = anywhere | back
+
+// Takes flights to one exit from one track to another. A place gets from track to track by a chain
+// of hops, in which each flight takes the place that the next one leaves.
+data Hop { exit: Size, from: Size, to: Size }
+
+// It starts with the fewest moves.
+pub fn Sharing.new(take today: Shares, take tracks: List<List<Size>>, places: [Int]) -> Sharing {
+  var sharing = Sharing { shares: fewest_moves(today, tracks, places), today, tracks }
+  sharing.find_targets()
+  sharing
+}
+
+fn Sharing.find_targets(edit self) {
+  @targets = List.filled_by(@shares[0].size, from => @targets_of(from))
+}
+
+// Returns the tracks that can be given one of this track's places, in order, and the track itself.
+fn Sharing.targets_of(self, from: Size) -> List<Size> {
+  var tracks = List<Size>()
+  for track, hop in @last_hops(@shares, :anywhere, from) {
+    if track == from or hop is not none { tracks.push(track) }
+  }
+
+  tracks
+}
+
+// Returns how many places, up to `most`, can go between each of these pairs of tracks in turn.
+pub fn Sharing.most_places(self, way: Way, pairs: [(Size, Size)], most: Int) -> Int {
+  var possible = 0, count = most, too_many = most + 1
+  while count > possible {
+    var shares = copy @shares, fits = true
+    for i, (from, to) in pairs {
+      carried = @carry(edit shares, way, from, to, count)
+
+      // The first pair's limit is exact. A later one's depends on what the earlier ones took.
+      if i == 0 and carried < count { (count, too_many) = (carried, carried + 1) }
+      if carried < count { fits = false }
+    }
+
+    if fits { possible = count } else { too_many = count }
+    count = (possible + too_many) / 2
+  }
+
+  possible
+}
+
+// `count` is at most what `most_places` returns.
+pub fn Sharing.send(edit self, way: Way, from: Size, to: Size, count: Int) {
+  var shares = copy @shares
+  if @carry(edit shares, way, from, to, count) < count { panic("there are no hops for a shift") }
+  @shares = shares
+  @find_targets()
+}
+
+// Moves up to `most` places, by one shortest chain after another, and returns how many.
+fn Sharing.carry(self, edit shares: Shares, way: Way, from: Size, to: Size, most: Int) -> Int {
+  if from == to { return most }
+  var carried = 0
+  while carried < most {
+    last_hops = @last_hops(shares, way, from)
+    var chain = List<Hop>(), track = to, count = most - carried
+    while last_hops[track] is some(hop) {
+      chain.push(hop)
+      count = min(count, @may_leave(shares, way, hop.exit, hop.from))
+      count = min(count, @may_arrive(shares, way, hop.exit, hop.to))
+      track = hop.from
+    }
+
+    if chain.is_empty() { break }
+    for hop in chain {
+      shares[hop.exit][hop.from] -= count
+      shares[hop.exit][hop.to] += count
+    }
+
+    carried += count
+  }
+
+  carried
+}
+
+// Returns the last hop of a shortest chain from `start` to each other track, if there is one.
+fn Sharing.last_hops(self, shares: Shares, way: Way, start: Size) -> List<Hop?> {
+  var hops: List<Hop?> = List.filled(shares[0].size, none)
+  var queue: List<Size> = [start], is_used = List.filled(shares.size, false), at = 0
+  while queue.get(at) is some(from) {
+    at += 1
+    for exit, tracks in @tracks {
+      if is_used[exit] or @may_leave(shares, way, exit, from) <= 0 { continue }
+      is_used[exit] = true
+      for to in tracks {
+        if to == start or hops[to] is not none or @may_arrive(shares, way, exit, to) <= 0 {
+          continue
+        }
+
+        hops[to] = Hop { exit, from, to }
+        queue.push(to)
+      }
+    }
+  }
+
+  hops
+}
+
+fn Sharing.may_leave(self, shares: Shares, way: Way, exit: Size, track: Size) -> Int {
+  match way {
+    :anywhere => shares[exit][track]
+    :back => shares[exit][track] - @today[exit][track]
+  }
+}
+
+fn Sharing.may_arrive(self, shares: Shares, way: Way, exit: Size, track: Size) -> Int {
+  match way {
+    :anywhere => Int.max_value()
+    :back => @today[exit][track] - shares[exit][track]
+  }
+}

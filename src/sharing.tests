@@ -64,3 +64,57 @@ test "an exit may have more flights than fit in 32 bits" {
   all = List.filled_by(10, track => Size(track))
   expect fewest_moves([full + empty], [all], empty + full) == [empty + full]
 }
+
+// Returns the places after `count` have gone between each pair of tracks.
+fn shifted(take places: List<Int>, pairs: [(Size, Size)], count: Int) -> List<Int> {
+  for (from, to) in pairs {
+    places[from] -= count
+    places[to] += count
+  }
+
+  places
+}
+
+type TrackNumber = Size where it < 4
+
+test "places can be sent just as far as some shares could fill them" (
+  seed: Int,
+  first: (TrackNumber, TrackNumber),
+  second: (TrackNumber, TrackNumber)?,
+) {
+  (today, tracks) = random_exits(seed)
+  all = all_shares(today, tracks)
+  fillable = Set.of(all.map(shares => places_of(shares)))
+  places = places_of(all[seed.floor_mod(all.size)])
+  var pairs: List<(Size, Size)> = [(first.0, first.1)]
+  if second is some((from, to)) { pairs.push((from, to)) }
+
+  var sharing = Sharing(today, tracks, places)
+  expect sharing.targets[first.0].has(first.1) == fillable.has(shifted(places, pairs[..1], 1))
+  most = sharing.most_places(:anywhere, pairs, 9)
+  for count in 0..=9 {
+    expect (count <= most)
+      == (fillable.has(shifted(places, pairs[..1], count))
+        and fillable.has(shifted(places, pairs, count)))
+  }
+
+  for (from, to) in pairs { sharing.send(:anywhere, from, to, most) }
+  expect all.has(sharing.shares) and places_of(sharing.shares) == shifted(places, pairs, most)
+  expect sharing.targets == Sharing(today, tracks, places_of(sharing.shares)).targets
+}
+
+test "two shifts that need the same flights get half of them each" {
+  // Places from tracks 0 and 1 both go through the 11 flights on track 2.
+  today: Shares = [[20, 0, 0, 0], [0, 20, 0, 0], [0, 0, 11, 0]]
+  sharing = Sharing(today, [[0, 2], [1, 2], [2, 3]], [20, 20, 11, 0])
+  expect sharing.most_places(:anywhere, [(0, 3)], 20) == 11
+  expect sharing.most_places(:anywhere, [(0, 3), (1, 3)], 20) == 5
+}
+
+test "the way back only undoes moves, one at a time or in a chain" {
+  sharing = Sharing([[20, 0, 0], [0, 3, 30]], [[0, 1], [1, 2]], [16, 4, 33])
+  expect sharing.shares == [[16, 4, 0], [0, 0, 33]]
+  expect sharing.most_places(:back, [(0, 1)], 99) == 0
+  expect sharing.most_places(:back, [(1, 0)], 99) == 4
+  expect sharing.most_places(:back, [(2, 0)], 99) == 3
+}
