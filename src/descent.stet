@@ -77,6 +77,7 @@ fn put_back(problem: Problem, edit draft: Draft, edit passes_left: Int) -> Bool 
   var has_moved = false
   while passes_left > 0 {
     draft.recount(problem)
+    draft.reshare(problem)
     var moves = ways_back(problem, draft)
     moves.retain(move => move_if_free(problem, edit draft, move))
     if moves.is_empty() { break }
@@ -95,12 +96,12 @@ fn put_back(problem: Problem, edit draft: Draft, edit passes_left: Int) -> Bool 
 // Returns the moves that would bring the draft closer to today's traffic.
 fn ways_back(problem: Problem, draft: Draft) -> List<Move> {
   var moves = List<Move>()
-  for period, open_tracks in problem.open_tracks {
-    for aircraft in 0..problem.study.fleet.size {
-      for from in open_tracks {
-        for to in open_tracks {
+  for period, by_aircraft in problem.allowed_tracks {
+    for aircraft, tracks in by_aircraft {
+      for from in tracks {
+        for to in draft.targets(problem, period, aircraft, from) {
           shift = Shift { aircraft, from, to }
-          if misplaced(problem, draft, period, shift) > 0 {
+          if draft.misplaced(problem, period, shift) > 0 {
             moves.push(Move { period, shifts: [shift] })
           }
         }
@@ -111,19 +112,12 @@ fn ways_back(problem: Problem, draft: Draft) -> List<Move> {
   moves
 }
 
-// Returns how many flights the shift can take before either track has as many as it does today.
-fn misplaced(problem: Problem, draft: Draft, period: Size, shift: Shift) -> Int {
-  flights = draft.allocation[period][shift.aircraft]
-  today = problem.study.today[period][shift.aircraft]
-  min(flights[shift.from] - today[shift.from], today[shift.to] - flights[shift.to])
-}
-
 // Makes one of the ways back, as far as it doesn't add to the burden. Returns whether that's at
 // all.
 fn move_if_free(problem: Problem, edit draft: Draft, move: Move) -> Bool {
   effect = problem.effect_of(move)
   most =
-    min(misplaced(problem, draft, move.period, move.shifts[0]), draft.most_flights(problem, move))
+    min(draft.misplaced(problem, move.period, move.shifts[0]), draft.most_flights(problem, move))
   allowed = draft.most_within_cap(problem, effect, most)
   burden = problem.burden(draft.energies)
   var free = 0, too_many = allowed + 1, count = allowed
@@ -137,6 +131,6 @@ fn move_if_free(problem: Problem, edit draft: Draft, move: Move) -> Bool {
     count = (free + too_many) / 2
   }
 
-  draft.apply(problem, move, effect, free)
+  draft.apply(problem, move, effect, free, way: :back)
   free > 0
 }

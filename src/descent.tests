@@ -1,7 +1,8 @@
 import ./exposure { Exposure }
+import ./flight { Point }
 import ./plan { Cap }
 import ./samples { calm, curve_through, jet, on_two_strips, town_and_village }
-import ./study { Allocation, Ban, HourlyRate, Hours, Study }
+import ./study { Allocation, Ban, Exit, HourlyRate, Hours, Neighborhood, Runway, Study, Track }
 
 fn descended(study: Study, cap: Cap) -> Allocation {
   exposure = Exposure.of_neighborhoods(study)
@@ -74,4 +75,50 @@ test "flights go back to today's tracks, even if they have to take turns" {
 
 test "millions of flights don't take turns for ever" {
   expect settled_after_exchange(10_000, 500.0001) == [[[4_899_900, 100_100], [100_100, 4_899_900]]]
+}
+
+// A track to the north serves both exits. `lake` and `hill` are today's flights to each.
+fn with_a_shared_track(lake: List<Int>, hill: List<Int>) -> Study {
+  var study = town_and_village()
+  north = Point { x: 0.0, y: 1e5 }
+  study.runways.push(Runway { ..study.runways[0], heading_deg: 0.0 })
+  study.neighborhoods.push(Neighborhood { name: "Moor", place: north, population: 0 })
+  Study {
+    ..study,
+    tracks: study.tracks
+      + [Track { name: "north", runway: 2, route: [study.runways[2].start, north] }],
+    today: [[List.filled_by(3, track => lake[track] + hill[track])]],
+    exits: [
+      Exit { name: "LAKE", tracks: [0, 2], today: [[lake]] },
+      Exit { name: "HILL", tracks: [1, 2], today: [[hill]] },
+    ],
+  }
+}
+
+test "flights to two exits move at once, where the cap stops either from starting" {
+  // Nobody gains if HILL's flights leave the moor, and the moor can't take one more.
+  expect descended(with_a_shared_track([20, 0, 0], [0, 30, 3]), 1) == [[[17, 33, 3]]]
+}
+
+test "a flight goes back for free, even if its track then has more than it does today" {
+  var study = with_a_shared_track([20, 0, 0], [0, 30, 3])
+  study.neighborhoods[1].population = 0
+  exposure = Exposure.of_neighborhoods(study)
+  problem = Problem(study, exposure, 20)
+  var draft = Draft(problem, [[[0, 33, 20]]]), passes_left = 9
+  _ = put_back(problem, edit draft, edit passes_left)
+  expect draft.by_exit(problem) == [[[[0, 0, 20]]], [[[0, 30, 3]]]]
+}
+
+test "a chain of flights goes back together, where neither could alone" {
+  // The first two tracks are drawn alike, so either flight alone would raise the town or the moor.
+  var study = with_a_shared_track([20, 0, 0], [0, 30, 3])
+  study.tracks[1] = study.tracks[0]
+  study.neighborhoods[0].population = 0
+  study.neighborhoods[1].population = 0
+  exposure = Exposure.of_neighborhoods(study)
+  problem = Problem(study, exposure, 0)
+  var draft = Draft(problem, [[[17, 33, 3]]])
+  settle(problem, edit draft)
+  expect draft.by_exit(problem) == study.exits.map(exit => exit.today)
 }

@@ -1,8 +1,13 @@
 // An allocation that the search is working on, and the moves that change it. Every move keeps the
-// flight counts, the capacities, the tailwind limits and the bans. The cap is left to the caller.
+// flight counts, the exits, the bans, the capacities and the tailwind limits. The cap is left to
+// the caller.
+//
+// An exit makes no difference to the noise, so a move only says which tracks gain and lose flights.
+// The draft works out which exits' flights have to move for that, however many there are.
 import ./exposure { Exposure }
 import ./flight { decibels_of, energy_of }
 import ./plan { Cap, cap_db, strip_load }
+import ./sharing { Sharing, Way }
 import ./study { Allocation, Study }
 
 // What stays the same throughout a search.
@@ -74,7 +79,8 @@ pub data Move { period: Size, shifts: List<Shift> }
 pub type Draft {
   pub readonly allocation: Allocation,
   pub readonly room: List<List<Int>>,  // by period and strip
-  pub readonly energies: List<F64>,    // by neighborhood
+  pub readonly energies: List<F64>,  // by neighborhood
+  sharings: List<List<Sharing>>,  // by period and aircraft type, or empty if there are no exits
 }
 
 pub fn Draft.new(problem: Problem, take allocation: Allocation) -> Draft {
@@ -84,7 +90,51 @@ pub fn Draft.new(problem: Problem, take allocation: Allocation) -> Draft {
       - strip_load(study, allocation[period], strip)
   }))
 
-  Draft { energies: problem.exposure.energies(allocation), room, allocation }
+  sharings = problem.share_among_exits(allocation)
+  Draft { energies: problem.exposure.energies(allocation), room, allocation, sharings }
+}
+
+fn Problem.share_among_exits(self, allocation: Allocation) -> List<List<Sharing>> {
+  exits = @study.exits
+  if exits.is_empty() { return [] }
+  List.filled_by(allocation.size, period => List.filled_by(@study.fleet.size, aircraft => {
+    allowed = @allowed_tracks[period][aircraft]
+    Sharing(
+      exits.map(exit => exit.today[period][aircraft]),
+      exits.map(exit => exit.tracks.filter(track => allowed.has(track))),
+      allocation[period][aircraft],
+    )
+  }))
+}
+
+// Shares the same places among the exits again, so that no flights have just traded places.
+pub fn Draft.reshare(edit self, problem: Problem) {
+  @sharings = problem.share_among_exits(@allocation)
+}
+
+// Returns each exit's part of the allocation.
+pub fn Draft.by_exit(self, problem: Problem) -> List<Allocation> {
+  List.filled_by(problem.study.exits.size, exit => {
+    @sharings.map(by_aircraft => by_aircraft.map(sharing => sharing.shares[exit]))
+  })
+}
+
+// Returns the tracks that a shift from this one could go to, if their strips had room.
+pub fn Draft.targets(self, problem: Problem, period: Size, aircraft: Size, from: Size) -> [Size] {
+  if @sharings.is_empty() { return problem.allowed_tracks[period][aircraft] }
+  @sharings[period][aircraft].targets[from]
+}
+
+// Returns how many flights the shift can take back to the tracks that they have today.
+pub fn Draft.misplaced(self, problem: Problem, period: Size, shift: Shift) -> Int {
+  Shift { aircraft, from, to } = shift
+  (flights, today) = (@allocation[period][aircraft], problem.study.today[period][aircraft])
+  if @sharings.is_empty() {
+    return min(flights[from] - today[from], today[to] - flights[to])
+  }
+
+  if from == to { return 0 }
+  @sharings[period][aircraft].most_places(:back, [(from, to)], flights[from])
 }
 
 // Drops the rounding errors that moves have left in the energies.
@@ -96,18 +146,24 @@ pub fn Draft.keeps_cap(self, problem: Problem) -> Bool {
   every i, energy in @energies { energy <= problem.limits[i] }
 }
 
-// Returns how many flights the move can take, given the flights that there are, the bans and the
-// strips' room.
+// Returns how many flights the move can take, given the flights that there are, their exits, the
+// bans and the strips' room.
 pub fn Draft.most_flights(self, problem: Problem, move: Move) -> Int {
   study = problem.study
   var most = Int.max_value()
   for shift in move.shifts {
-    if not problem.allowed_tracks[move.period][shift.aircraft].has(shift.to) { return 0 }
+    if not @targets(problem, move.period, shift.aircraft, shift.from).has(shift.to) { return 0 }
     most = min(most, @allocation[move.period][shift.aircraft][shift.from])
     strip = study.strip_of(shift.to)
     gain = move.shifts.count(other => study.strip_of(other.to) == strip)
       - move.shifts.count(other => study.strip_of(other.from) == strip)
     if gain > 0 { most = min(most, @room[move.period][strip] / gain) }
+  }
+
+  if @sharings.is_empty() { return most }
+  for aircraft, shifts in move.shifts.group_by(shift => shift.aircraft) {
+    pairs = shifts.map(shift => (shift.from, shift.to))
+    most = @sharings[move.period][aircraft].most_places(:anywhere, pairs, most)
   }
 
   most
@@ -141,8 +197,19 @@ pub fn Draft.most_within_cap(self, problem: Problem, effect: [F64], most: Int) -
 }
 
 // `effect` is the move's, from `effect_of`.
-pub fn Draft.apply(edit self, problem: Problem, move: Move, effect: [F64], flights: Int) {
+pub fn Draft.apply(
+  edit self,
+  problem: Problem,
+  move: Move,
+  effect: [F64],
+  flights: Int,
+  way: Way = :anywhere,
+) {
   for shift in move.shifts {
+    if flights > 0 and not @sharings.is_empty() {
+      @sharings[move.period][shift.aircraft].send(way, shift.from, shift.to, flights)
+    }
+
     transfer(edit @allocation[move.period][shift.aircraft], shift.from, shift.to, flights)
     edit room = @room[move.period]
     transfer(

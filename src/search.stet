@@ -7,7 +7,7 @@ import ./exposure { Exposure }
 import ./flight { decibels_of }
 import ./plan { Cap, Plan, approve, keeps_capacities, keeps_tailwinds }
 import ./sheet { Mistake }
-import ./study { Allocation, Study, facing_runways_share_strips }
+import ./study { Study, facing_runways_share_strips }
 import ./tolls { relax }
 import ./wander { wander }
 
@@ -21,8 +21,9 @@ pub fn share_out(study: read Study, cap: Cap, tries: Tries) -> Plan {
 
   exposure = Exposure.of_neighborhoods(study)
   check_footprints(study, exposure)
-  allocation = propose(Problem(study, exposure, cap), tries)
-  approve(study, exposure, cap, allocation) catch breach {
+  problem = Problem(study, exposure, cap)
+  draft = propose(problem, tries)
+  approve(study, exposure, cap, draft.allocation, draft.by_exit(problem)) catch breach {
     panic("the search broke a rule: {breach}")
   }
 }
@@ -45,7 +46,7 @@ fn check_footprints(study: Study, exposure: Exposure) {
 // The burden has many local minima, so the search is tried again and again, in batches that run
 // side by side. Each batch starts from the best draft so far. Its size is fixed, and each try has
 // its own seed, so the answer is the same on any machine.
-fn propose(problem: Problem, tries: Tries) -> Allocation {
+fn propose(problem: Problem, tries: Tries) -> Draft {
   today = Draft(problem, problem.study.today)
   var best = copy today
   for first in 0..tries by batch_size {
@@ -58,8 +59,9 @@ fn propose(problem: Problem, tries: Tries) -> Allocation {
 
   settle(problem, edit best)
   best.recount(problem)
+  best.reshare(problem)
   is_kinder = is_better(problem.burden(best.energies), problem.burden(today.energies))
-  if is_kinder { best.allocation } else { today.allocation }
+  if is_kinder { best } else { today }
 }
 
 const batch_size = 4
@@ -90,7 +92,8 @@ fn scatter(problem: Problem, edit draft: Draft, edit rng: random.Rng) {
   for period, by_aircraft in problem.allowed_tracks {
     for aircraft, tracks in by_aircraft {
       for from in tracks {
-        to = tracks[rng.below(tracks.size)]
+        targets = draft.targets(problem, period, aircraft, from)
+        to = targets[rng.below(targets.size)]
         if to == from or draft.allocation[period][aircraft][from] == 0 { continue }
         var move = Move { period, shifts: [Shift { aircraft, from, to }] }
         if rng.chance(0.5) {

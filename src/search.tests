@@ -3,7 +3,7 @@
 import ./annoyance { Annoyance }
 import ./flight { Flight, Point }
 import ./samples { calm, curve_through, jet, town_and_village }
-import ./study { Amount, Neighborhood, Period, Runway, Strip, Track }
+import ./study { Allocation, Amount, Neighborhood, Period, Runway, Strip, Track }
 
 // Each runway has one track. The first two share a strip, and today's traffic fills or nearly fills
 // each strip in the first period.

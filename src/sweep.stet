@@ -29,7 +29,8 @@ pub fn sweep<G: Guide>(problem: Problem, guide: G, edit draft: Draft) -> Bool {
         if draft.allocation[period][aircraft][from] == 0 { continue }
         prices[aircraft] = track_prices(problem, gradient, aircraft)
         var is_stale = false
-        for to in tracks.sorted_by(track => prices[aircraft][track]) {
+        targets = draft.targets(problem, period, aircraft, from)
+        for to in targets.sorted_by(track => prices[aircraft][track]) {
           shift = Shift { aircraft, from, to }
           if to != from and offer(problem, guide, prices, period, shift, edit draft) {
             is_stale = true
@@ -115,7 +116,7 @@ fn cheapest_exits(
   for aircraft, by_track in draft.allocation[move.period] {
     for from, flights in by_track {
       if flights == 0 or study.strip_of(from) != strip { continue }
-      for to in problem.allowed_tracks[move.period][aircraft] {
+      for to in draft.targets(problem, move.period, aircraft, from) {
         price = prices[aircraft][to] - prices[aircraft][from]
         edit exit = exits[study.strip_of(to)]
         if exit is some((lowest, _)) and lowest <= price { continue }
