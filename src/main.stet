@@ -30,6 +30,7 @@ fn read_files(folder: Path) -> Files {
     periods: io.read_text("{folder}/periods.csv"),
     traffic: io.read_text("{folder}/traffic.csv"),
     annoyance: io.read_text("{folder}/annoyance.csv"),
+    exits: read_if_there("{folder}/exits.csv"),
     bans: read_if_there("{folder}/bans.csv"),
   }
 }

@@ -1,6 +1,8 @@
 // These tests run the real main on a simulated machine.
 import server/scenarios { CommandResult, run_command, start_command, write_file }
-import ./samples { banned_files, three_runway_files, town_and_village_files }
+import ./samples {
+  banned_files, exit_files, three_places, three_runway_files, town_and_village_files,
+}
 
 fn with_study(scene: fn()) { with_files(town_and_village_files(), scene) }
 
@@ -16,6 +18,7 @@ fn with_files(sample: Files, scene: fn()) {
     ("s/traffic.csv", sample.traffic),
     ("s/annoyance.csv", sample.annoyance),
   ]
+  if sample.exits is some(exits) { files.push(("s/exits.csv", exits)) }
   if sample.bans is some(bans) { files.push(("s/bans.csv", bans)) }
   scenarios.run(main, autostart: false, files: files, scene)
 }
@@ -270,6 +273,157 @@ test "a misspelled ban is refused" with scenarios {
   expect_refused(
     Files { ..banned_files(), bans: "period,aircraft,runway,track\n,haevy,18,\n" },
     `bans.csv: aircraft "haevy" isn't in profiles.csv, on line 2`,
+  )
+}
+
+test "places are shared among the exits so that the fewest flights move" with scenarios {
+  expect_report(exit_files(), 3, """
+    == Summary ==
+    Departures      61 in 10 hours, with 19 moved
+    Highly annoyed  4,888.8 people today, 3,501.6 as proposed (-28.4%)
+    Largest rise    2.90 dB, with a cap of 3.00 dB
+    Restrictions    3 exits, 0 bans
+
+    == Allocation ==
+    Period  Aircraft  Exit  Runway  Track  Today  Proposed
+    calm    jet       PORT  09      east      12        12
+    calm    jet       LAKE  09      east      14         0
+    calm    jet       LAKE  27      west       0        14
+    calm    jet       HILL  27      west      20        25
+    calm    jet       HILL  18      south     15        10
+
+    == Runway use ==
+    Period  Strip  Today  Proposed  Capacity
+    calm    09/27     46        51        60
+    calm    18/36     15        10        60
+
+    == Neighborhoods that gain ==
+    Name       People  Today dB  Proposed dB  Change dB  Annoyed +/-
+    Eastfield  20,000     51.22        47.87      -3.35     -1,340.3
+    Southtown   1,500     52.74        50.98      -1.76        -52.7
+
+    == Neighborhoods that lose ==
+    Name      People  Today dB  Proposed dB  Change dB  Annoyed +/-
+    Westgate     100     50.08        52.98      +2.90         +5.8
+    """)
+}
+
+fn two_exit_files() -> Files {
+  Files {
+    ..three_runway_files(),
+    neighborhoods: three_places(20_000, 0, 100),
+    exits: "exit,track\nLAKE,east\nLAKE,south\nHILL,south\nHILL,west\n",
+    traffic: "period,aircraft,exit,track,flights\n"
+      + "calm,jet,LAKE,east,20\ncalm,jet,HILL,south,3\ncalm,jet,HILL,west,30\n",
+  }
+}
+
+test "a gain is found that needs flights to two exits to move at once" with scenarios {
+  expect_report(two_exit_files(), 1, """
+    == Summary ==
+    Departures      53 in 10 hours, with 6 moved
+    Highly annoyed  4,054.9 people today, 3,773.9 as proposed (-6.9%)
+    Largest rise    0.41 dB, with a cap of 1.00 dB
+    Restrictions    2 exits, 0 bans
+
+    == Allocation ==
+    Period  Aircraft  Exit  Runway  Track  Today  Proposed
+    calm    jet       LAKE  09      east      20        17
+    calm    jet       LAKE  18      south      0         3
+    calm    jet       HILL  27      west      30        33
+    calm    jet       HILL  18      south      3         0
+
+    == Runway use ==
+    Period  Strip  Today  Proposed  Capacity
+    calm    09/27     50        50        60
+    calm    18/36      3         3        60
+
+    == Neighborhoods that gain ==
+    Name       People  Today dB  Proposed dB  Change dB  Annoyed +/-
+    Eastfield  20,000     50.08        49.37      -0.70       -281.8
+
+    == Neighborhoods that lose ==
+    Name      People  Today dB  Proposed dB  Change dB  Annoyed +/-
+    Westgate     100     51.84        52.25      +0.41         +0.8
+
+    == Neighborhoods with no change ==
+    Name       People  Today dB  Proposed dB  Change dB  Annoyed +/-
+    Southtown       0     45.78        45.78       0.00          0.0
+    """)
+}
+
+test "exits, bans, capacities and tailwinds hold together" with scenarios {
+  files = Files {
+    ..banned_files(),
+    runways: "runway,strip,x_m,y_m,heading_deg,max_tailwind_kt,departures_per_hour\n"
+      + "09,09/27,-1500,0,90,5,10\n27,09/27,1500,0,270,5,10\n18,18/36,0,-500,180,5,2\n",
+    neighborhoods: three_places(20_000, 100, 50),
+    periods: "period,hours,wind_from_deg,wind_kt,penalty_db\neasterly,2,90,12,0\n",
+    bans: "period,aircraft,runway,track\neasterly,heavy,27,west\n",
+    exits: "exit,track\nPORT,east\nLAKE,east\nLAKE,south\nHILL,west\nHILL,south\nHILL,east\n",
+    traffic: "period,aircraft,exit,track,flights\n"
+      + "easterly,jet,HILL,east,2\neasterly,jet,HILL,south,4\n"
+      + "easterly,heavy,PORT,east,3\neasterly,heavy,LAKE,east,3\n",
+  }
+
+  expect_report(files, 6, """
+    == Summary ==
+    Departures      12 in 2 hours, with 6 moved
+    Highly annoyed  7,546.5 people today, 6,767.2 as proposed (-10.3%)
+    Largest rise    5.69 dB, with a cap of 6.00 dB
+    Restrictions    3 exits, 1 ban
+
+    == Allocation ==
+    Period    Aircraft  Exit  Runway  Track  Today  Proposed
+    easterly  jet       HILL  09      east       2         5
+    easterly  jet       HILL  18      south      4         1
+    easterly  heavy     PORT  09      east       3         3
+    easterly  heavy     LAKE  09      east       3         0
+    easterly  heavy     LAKE  18      south      0         3
+
+    == Runway use ==
+    Period    Strip  Today  Proposed  Capacity
+    easterly  09/27      8         8        20
+    easterly  18/36      4         4         4
+
+    == Neighborhoods that gain ==
+    Name       People  Today dB  Proposed dB  Change dB  Annoyed +/-
+    Eastfield  20,000     58.80        56.82      -1.98       -790.7
+    Westgate       50     25.68        25.46      -0.22          0.0
+
+    == Neighborhoods that lose ==
+    Name       People  Today dB  Proposed dB  Change dB  Annoyed +/-
+    Southtown     100     53.99        59.68      +5.69        +11.4
+    """)
+}
+
+test "one exit that every track serves changes only the report's layout" with scenarios {
+  with_study(() => {
+    (_, plain) = run_command("s --cap 3").stdout.cut_text("== Runway use")
+    write_file("s/exits.csv", "exit,track\nSEA,west\nSEA,east\n")
+    write_file(
+      "s/traffic.csv",
+      "period,aircraft,exit,track,flights\ncalm,jet,SEA,east,90\ncalm,jet,SEA,west,10\n",
+    )
+    (start, rest) = run_command("s --cap 3").stdout.cut_text("== Runway use")
+    expect start.contains("\nRestrictions    1 exit, 0 bans\n\n") and rest == plain
+  })
+}
+
+test "a flight today on a track that doesn't serve its exit is refused" with scenarios {
+  var files = exit_files()
+  files.traffic = files.traffic.replace("PORT,west,0", "PORT,west,1")
+  expect_refused(
+    files,
+    `traffic.csv: "jet" has flights in "calm" on track "west", which doesn't serve exit "PORT", `
+      + "on line 6",
+  )
+}
+
+test "an exit column is refused without an exits.csv" with scenarios {
+  expect_refused(
+    Files { ..two_exit_files(), exits: none },
+    `traffic.csv: there's an "exit" column, but no exits.csv`,
   )
 }
 

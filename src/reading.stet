@@ -6,10 +6,10 @@ import ./curve { Curve, Knot }
 import ./flight { Point }
 import ./plan
 import ./reading_fleet { Decibels, read_fleet }
-import ./reading_restrictions { Known, read_bans }
+import ./reading_restrictions { Known, read_bans, read_exits }
 import ./sheet { Mistake, Name, Names, Source }
 import ./study {
-  Allocation, Ban, HourlyRate, Hours, Neighborhood, Period, Runway, Strip, Study, Track,
+  Allocation, Ban, Exit, HourlyRate, Hours, Neighborhood, Period, Runway, Strip, Study, Track,
   facing_runways_share_strips,
 }
 
@@ -23,6 +23,7 @@ pub data Files {
   periods: Text,
   traffic: Text,
   annoyance: Text,
+  exits: Text? = none,
   bans: Text? = none,
 }
 
@@ -54,7 +55,7 @@ data PeriodRow is Csv {
 
 data TrackRow is Csv { track: Name, runway: Name, x_m: Coordinate, y_m: Coordinate }
 data PlaceRow is Csv { neighborhood: Name, x_m: Coordinate, y_m: Coordinate, population: Count }
-data TrafficRow is Csv { period: Name, aircraft: Name, track: Name, flights: Count }
+data TrafficRow is Csv { period: Name, aircraft: Name, exit: Name?, track: Name, flights: Count }
 data AnnoyanceRow is Csv { level_db: Decibels, percent_annoyed: Percent }
 
 pub fn read_study(files: Files) -> Study {
@@ -78,8 +79,9 @@ pub fn read_study(files: Files) -> Study {
     tracks: track_names,
   }
 
+  var exits = if files.exits is some(text) { read_exits(text, known, tracks) } else { List<Exit>() }
   bans = if files.bans is some(text) { read_bans(text, known, tracks) } else { [] }
-  today = read_traffic(files.traffic, known, tracks, bans)
+  today = read_traffic(files.traffic, known, tracks, bans, edit exits)
   study = Study {
     strips,
     runways,
@@ -89,6 +91,7 @@ pub fn read_study(files: Files) -> Study {
     neighborhoods,
     annoyance,
     today,
+    exits,
     bans: bans.map(((_, ban)) => ban),
     has_bans_file: files.bans is not none,
   }
@@ -213,32 +216,51 @@ fn read_annoyance(text: Str) -> Annoyance {
   Annoyance { percent_by_level }
 }
 
-fn read_traffic(text: Str, known: Known, tracks: [Track], bans: [(Source, Ban)]) -> Allocation {
-  var today = List.filled(
-    known.periods.count(),
-    List.filled(known.fleet.count(), List.filled(tracks.size, 0)),
-  )
-  var seen = Set<(Size, Size, Size)>(), total = 0
-  for (source, row) in sheet.rows<TrafficRow>("traffic.csv", text) {
+// Returns today's traffic, and gives each exit its part of it.
+fn read_traffic(
+  text: Str,
+  known: Known,
+  tracks: [Track],
+  bans: [(Source, Ban)],
+  edit exits: List<Exit>,
+) -> Allocation {
+  if exits.is_empty() and sheet.has_column(text, "exit") {
+    fail Mistake { message: "traffic.csv: there's an \"exit\" column, but no exits.csv" }
+  }
+
+  optional: List<Str> = if exits.is_empty() { ["exit"] } else { [] }
+  var today = known.no_flights(), seen = Set<(Size, Size, Size?, Size)>(), total = 0
+  for (source, row) in sheet.rows<TrafficRow>("traffic.csv", text, optional) {
     period = known.periods.find(source, row.period)
     aircraft = known.fleet.find(source, row.aircraft)
     track = known.tracks.find(source, row.track)
-    if seen.has((period, aircraft, track)) {
-      fail source.mistake("this period, aircraft and track are listed twice")
+    exit = exit_of(source, row, exits)
+    if seen.has((period, aircraft, exit, track)) { fail source.mistake(row.repeat_message()) }
+    seen.add((period, aircraft, exit, track))
+    if row.flights == 0 { continue }
+
+    if exit is some(number) {
+      edit own = exits[number]
+      if not own.tracks.has(track) {
+        fail source.mistake(
+          "\"{row.aircraft}\" has flights in \"{row.period}\" on track \"{row.track}\", which "
+            + "doesn't serve exit \"{own.name}\""
+        )
+      }
+
+      own.today[period][aircraft][track] = row.flights
     }
 
     runway = tracks[track].runway
-    if row.flights > 0
-        and bans.first_where(((_, ban)) => ban.forbids(period, aircraft, runway, track))
-          is some((first, _)) {
+    if bans.first_where(((_, ban)) => ban.forbids(period, aircraft, runway, track))
+        is some((first, _)) {
       fail source.mistake(
         "line {first.line} of bans.csv forbids the flights of \"{row.aircraft}\" from runway "
           + "\"{known.runways.name(runway)}\" on track \"{row.track}\" in \"{row.period}\""
       )
     }
 
-    seen.add((period, aircraft, track))
-    today[period][aircraft][track] = row.flights
+    today[period][aircraft][track] += row.flights
     total += row.flights
   }
 
@@ -247,6 +269,20 @@ fn read_traffic(text: Str, known: Known, tracks: [Track], bans: [(Source, Ban)])
   }
 
   today
+}
+
+// Returns none if the study has no exits.
+fn exit_of(source: Source, row: TrafficRow, exits: [Exit]) -> Size? {
+  if exits.is_empty() { return none }
+  name = row.exit else fail source.mistake("exit: can't be blank")
+  number = exits.find_where(exit => exit.name == name)
+    else fail source.mistake("exit \"{name}\" isn't in exits.csv")
+  number
+}
+
+fn TrafficRow.repeat_message(self) -> Text {
+  exit = @exit else return "this period, aircraft and track are listed twice"
+  "\"{@aircraft}\" to exit \"{exit}\" on track \"{@track}\" in \"{@period}\" is listed twice"
 }
 
 // Rises are measured from today's traffic, so it has to be something that may be flown.

@@ -1,5 +1,5 @@
 import ./reading { Files, read_study }
-import ./samples { banned_files }
+import ./samples { banned_files, exit_files }
 
 fn problem(files: Files) -> Text {
   _ = read_study(files) catch e { return e.message }
@@ -52,4 +52,54 @@ test "a flight today is refused by the first ban that matches it" {
   expect problem(with_bans("night,heavy,27,\n\n,heavy,,west\nday,,27,\n"))
     == `traffic.csv: line 4 of bans.csv forbids the flights of "heavy" from runway "27" on track `
       + `"west" in "day", on line 5`
+}
+
+test "exits are in the order that they first appear, and their flights add up" {
+  exits = "\u{feff}track, exit\r\nwest, HILL\r\n,\r\neast,PORT\r\nsouth,HILL\r\n"
+    + "east,LAKE\r\neast,SPARE\r\n"
+  study = read_study(Files { ..exit_files(), exits })
+  expect study.today == [[[26, 20, 15]]]
+    and study.exits == [
+      Exit { name: "HILL", tracks: [1, 2], today: [[[0, 20, 15]]] },
+      Exit { name: "PORT", tracks: [0], today: [[[12, 0, 0]]] },
+      Exit { name: "LAKE", tracks: [0], today: [[[14, 0, 0]]] },
+      Exit { name: "SPARE", tracks: [0], today: [[[0, 0, 0]]] },
+    ]
+}
+
+test "mistakes in the exits" {
+  (rows, message) = each(
+    ("", "there are no rows"),
+    ("A,north\n", `track "north" isn't in tracks.csv, on line 2`),
+    (" ,east\n", "exit: can't be blank, on line 2"),
+    ("A,east\nB,east\nA,east\n", `track "east" is listed twice for exit "A", on line 4`),
+    ("A,east\nB,south\n", `track "west" serves no exit`),
+    ("\",east\n\",west\n", "a cell can't hold a line break, so a quote may be stray, on line 2"),
+  )
+  expect problem(Files { ..exit_files(), exits: "exit,track\n{rows}" }) == "exits.csv: {message}"
+}
+
+test "mistakes in the traffic's exits, even in a row of no flights" {
+  (row, message) = each(
+    ("calm,jet,SEA,east,0", `exit "SEA" isn't in exits.csv`),
+    ("calm,jet, ,east,0", "exit: can't be blank"),
+    ("calm,jet,PORT,west,0", `"jet" to exit "PORT" on track "west" in "calm" is listed twice`),
+  )
+  var files = exit_files()
+  files.traffic += row
+  expect problem(files) == "traffic.csv: {message}, on line 7"
+}
+
+test "the traffic has an exit column just if there's an exits.csv" {
+  expect problem(Files {
+    ..exit_files(),
+    traffic: "period,aircraft,track,flights\ncalm,jet,east,1",
+  }) == "traffic.csv: exit: there's no column with this name, on line 2"
+
+  traffic = each(
+    exit_files().traffic,  // Two of its rows differ only in their exits.
+    "\u{feff}\n exit ,period,aircraft,track,flights\n,calm,jet,east,1\n",
+  )
+  expect problem(Files { ..exit_files(), exits: none, traffic })
+    == `traffic.csv: there's an "exit" column, but no exits.csv`
 }

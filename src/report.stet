@@ -9,16 +9,9 @@ pub fn report(plan: Plan) -> Text {
 
 fn summary(plan: Plan) -> Text {
   study = plan.study
-  var flights = 0, moved = 0
-  for period, by_aircraft in plan.allocation {
-    for aircraft, by_track in by_aircraft {
-      for track, proposed in by_track {
-        flights += proposed
-        moved += max(proposed - study.today[period][aircraft][track], 0)
-      }
-    }
-  }
-
+  lines = allocation_lines(plan)
+  flights = lines.sum(line => line.proposed)
+  moved = lines.sum(line => max(line.proposed - line.today, 0))
   (before, after) = (burden(study, plan.before), burden(study, plan.after))
   outcome = if moved == 0 {
     "nothing kinder than today was found"
@@ -35,34 +28,61 @@ fn summary(plan: Plan) -> Text {
     ["Highly annoyed", "{people(before)} people today, {people(after)} as proposed ({outcome})"],
     ["Largest rise", "{largest_rise.to_fixed(2)} dB, with a cap of {plan.cap} dB"],
   ]
-  if study.has_bans_file {
-    rows.push(["Restrictions", "0 exits, {study.bans.size.with_noun("ban")}"])
+  if study.has_bans_file or not study.exits.is_empty() {
+    (exits, bans) = (study.exits.size.with_noun("exit"), study.bans.size.with_noun("ban"))
+    rows.push(["Restrictions", "{exits}, {bans}"])
   }
 
   section("Summary", [:left, :left], rows)
 }
 
-fn allocation_table(plan: Plan) -> Text {
+data Line { period: Size, aircraft: Size, exit: Size, track: Size, today: Int, proposed: Int }
+
+// Returns a line for each group of flights. Without exits, they all count as going to the first.
+fn allocation_lines(plan: Plan) -> List<Line> {
   study = plan.study
-  var rows: List<List<Text>> = [["Period", "Aircraft", "Runway", "Track", "Today", "Proposed"]]
-  for period, by_aircraft in plan.allocation {
-    for aircraft, by_track in by_aircraft {
-      for track, proposed in by_track {
-        today = study.today[period][aircraft][track]
-        if today == 0 and proposed == 0 { continue }
-        rows.push([
-          study.periods[period].name,
-          study.fleet[aircraft].name,
-          study.runways[study.tracks[track].runway].name,
-          study.tracks[track].name,
-          today.with_commas(),
-          proposed.with_commas(),
-        ])
+  today = if study.exits.is_empty() { [study.today] } else { study.exits.map(exit => exit.today) }
+  proposed = if study.exits.is_empty() { [plan.allocation] } else { plan.by_exit }
+  var lines = List<Line>()
+  for period in 0..study.periods.size {
+    for aircraft in 0..study.fleet.size {
+      for exit, allocation in proposed {
+        for track, after in allocation[period][aircraft] {
+          before = today[exit][period][aircraft][track]
+          if before == 0 and after == 0 { continue }
+          lines.push(Line { period, aircraft, exit, track, today: before, proposed: after })
+        }
       }
     }
   }
 
-  section("Allocation", [:left, :left, :left, :left, :right, :right], rows)
+  lines
+}
+
+fn allocation_table(plan: Plan) -> Text {
+  study = plan.study
+  var rows: List<List<Text>> = [["Period", "Aircraft", "Runway", "Track", "Today", "Proposed"]]
+  var alignments: List<Align> = [:left, :left, :left, :left, :right, :right]
+  if not study.exits.is_empty() {
+    rows[0].insert(2, "Exit")
+    alignments.insert(2, :left)
+  }
+
+  for line in allocation_lines(plan) {
+    track = study.tracks[line.track]
+    var row: List<Text> = [
+      study.periods[line.period].name,
+      study.fleet[line.aircraft].name,
+      study.runways[track.runway].name,
+      track.name,
+      line.today.with_commas(),
+      line.proposed.with_commas(),
+    ]
+    if not study.exits.is_empty() { row.insert(2, study.exits[line.exit].name) }
+    rows.push(row)
+  }
+
+  section("Allocation", alignments, rows)
 }
 
 fn strip_table(plan: Plan) -> Text {

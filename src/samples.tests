@@ -126,6 +126,17 @@ pub fn banned_files() -> Files {
   }
 }
 
+// The three runways, with most people to the east, and three exits.
+pub fn exit_files() -> Files {
+  Files {
+    ..three_runway_files(),
+    neighborhoods: three_places(20_000, 1500, 100),
+    exits: "exit,track\nPORT,east\nLAKE,east\nLAKE,south\nLAKE,west\nHILL,south\nHILL,west\n",
+    traffic: "period,aircraft,exit,track,flights\ncalm,jet,PORT,east,12\ncalm,jet,LAKE,east,14\n"
+      + "calm,jet,HILL,south,15\ncalm,jet,HILL,west,20\ncalm,jet,PORT,west,0\n",
+  }
+}
+
 // Returns a neighborhoods.csv with these populations under the three runways' tracks.
 pub fn three_places(east: Int, south: Int, west: Int) -> Text {
   "neighborhood,x_m,y_m,population\n"

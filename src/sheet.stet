@@ -11,16 +11,16 @@ pub fn Source.mistake(self, message: Str) -> Mistake {
 }
 
 // Returns each row with its source. There's at least one. Columns may be in any order, and those
-// that T doesn't name are ignored.
-pub fn rows<T: csv.Csv + Owned>(file: Str, text: Str) -> List<(Source, T)> {
-  found = rows_below_header<T>(file, text)
+// that T doesn't name are ignored. The file may lack the `optional` ones.
+pub fn rows<T: csv.Csv + Owned>(file: Str, text: Str, optional: [Str] = []) -> List<(Source, T)> {
+  found = rows_below_header<T>(file, text, optional)
   if found.is_empty() { fail Mistake { message: "{file}: there are no rows" } }
   found
 }
 
 // Like `rows`, for a file that may have only its header.
 pub fn rows_if_any<T: csv.Csv + Owned>(file: Str, text: Str) -> List<(Source, T)> {
-  found = rows_below_header<T>(file, text)
+  found = rows_below_header<T>(file, text, [])
 
   // A lone row that lacks its header would otherwise be taken for one, and vanish.
   for column in csv.column_names<T>() {
@@ -38,7 +38,11 @@ pub fn has_column(text: Str, column: Str) -> Bool {
   reader.names.any(name => name.trim() == column)
 }
 
-fn rows_below_header<T: csv.Csv + Owned>(file: Str, text: Str) -> List<(Source, T)> {
+fn rows_below_header<T: csv.Csv + Owned>(
+  file: Str,
+  text: Str,
+  optional: [Str],
+) -> List<(Source, T)> {
   // In CSV, two stray quotes make one cell of all that's between them, and those rows would vanish.
   for index, line in text.lines() {
     if starts_a_cell_with_a_line_break(line) {
@@ -53,7 +57,7 @@ fn rows_below_header<T: csv.Csv + Owned>(file: Str, text: Str) -> List<(Source, 
     while reader.next() {
       // A spreadsheet saves a blank row as a line of commas.
       if reader.row.all(cell => cell.is_blank()) { continue }
-      record = reader.decode<T>(csv.RecordOptions { trim_cells: true })
+      record = reader.decode<T>(csv.RecordOptions { trim_cells: true, allow_missing: optional })
       found.push((Source { file, line: reader.line }, record))
     }
   } catch e {

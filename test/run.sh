@@ -46,7 +46,7 @@ expect_text err 'no such file or folder'
 mkdir study
 cp "$example"/*.csv study
 echo 'period,aircraft,runway,track' > outside.csv
-for name in bans.csv; do
+for name in exits.csv bans.csv; do
   for make in 'mkdir' 'ln -s nowhere' 'ln -s ../outside.csv' "ln -s $name" 'printf "\377" >'; do
     rm -f "study/$name"
     eval "$make study/$name"
