@@ -3,7 +3,7 @@
 import ./annoyance { Annoyance }
 import ./flight { Flight, Point }
 import ./samples { calm, curve_through, jet, town_and_village }
-import ./study { Allocation, Amount, Neighborhood, Period, Runway, Strip, Track }
+import ./study { Allocation, Amount, Ban, Exit, Neighborhood, Period, Runway, Strip, Track }
 
 // Each runway has one track. The first two share a strip, and today's traffic fills or nearly fills
 // each strip in the first period.
@@ -198,15 +198,17 @@ fn splits(flights: Int) -> List<List<Int>> {
 }
 
 // Returns how many people the search leaves annoyed at a tiny airport, and the fewest there can be.
-fn found_and_lowest(seed: Int) -> (F64, F64) {
+fn found_and_lowest(seed: Int, is_restricted: Bool = false) -> (F64, F64) {
   limit = SampleCap.all[seed % 4]
-  study = random_study(seed, 1, 5)
+  study = if is_restricted { restricted_study(seed, 1, 5) } else { random_study(seed, 1, 5) }
   model = Model(study)
   var lowest = F64.infinity()
   for first in splits(study.today[0][0].sum()) {
     for second in splits(study.today[0][1].sum()) {
       allocation: Allocation = [[first, second]]
-      if model.allows(allocation, limit.db) { lowest = min(lowest, model.annoyed(allocation)) }
+      if model.allows(allocation, limit.db) and (not is_restricted or model.can_fly(allocation)) {
+        lowest = min(lowest, model.annoyed(allocation))
+      }
     }
   }
 
@@ -300,5 +302,79 @@ test "an SEL has to be from -500 to 250 dB" {
     expect share_out(study, 1, 1) succeeds
   } else {
     expect share_out(study, 1, 1) fails Mistake { .. }
+  }
+}
+
+// Gives each flight one of three exits, and bans some tracks that a type doesn't use today.
+fn restricted_study(seed: Int, period_count: Size, most_flights: Int) -> Study {
+  var study = random_study(seed, period_count, most_flights), rng = random.stream(2, seed)
+  no_flights = List.filled(period_count, List.filled(2, List.filled(4, 0)))
+  var exits = List.filled(3, Exit { name: "e", tracks: [], today: no_flights })
+  for track in 0..4 {
+    served = rng.sample([0, 1, 2], 1 + rng.below(2))
+    for exit in served { exits[exit].tracks.push(track) }
+    for period in 0..period_count {
+      for aircraft in 0..2 {
+        flights = study.today[period][aircraft][track]
+        for _ in 0..flights {
+          exits[served[rng.below(served.size)]].today[period][aircraft][track] += 1
+        }
+
+        if flights == 0 and rng.chance(0.15) {
+          study.bans.push(Ban { period, aircraft, runway: none, track })
+        }
+      }
+    }
+  }
+
+  Study { ..study, exits }
+}
+
+// By Hall's theorem, every flight can have a place if each set of exits has enough between them.
+fn Model.can_fly(self, allocation: Allocation) -> Bool {
+  for period, by_aircraft in allocation {
+    for aircraft, places in by_aircraft {
+      for track, flights in places {
+        ban = Ban { period, aircraft, runway: none, track }
+        if flights > 0 and @study.bans.has(ban) { return false }
+      }
+
+      for set in 1..8 {
+        exits = [0, 1, 2].filter(i => ((set >> i) & 1) == 1).map(i => @study.exits[i])
+        tracks = Set.of(exits.flat_map(exit => exit.tracks)).keys()
+        flights = exits.sum(exit => exit.today[period][aircraft].sum())
+        if flights > tracks.sum(track => places[track]) { return false }
+      }
+    }
+  }
+
+  true
+}
+
+test "with exits and bans, a plan can be flown, and no other way to shift one place would help" (
+  seed: Int,
+  limit: SampleCap,
+) {
+  set_time_limit(120s)
+  study = restricted_study(seed, 2, 40)
+  model = Model(study)
+  plan = share_out(study, limit.cap, each(2, 4))
+  annoyed = model.annoyed(plan.allocation)
+  expect model.allows(plan.allocation, limit.db) and model.can_fly(plan.allocation)
+  for choice in 0..64 {
+    var nearby = copy plan.allocation
+    nearby[choice / 32][choice / 16 % 2][choice / 4 % 4] -= 1
+    nearby[choice / 32][choice / 16 % 2][choice % 4] += 1
+    if model.allows(nearby, limit.db) and model.can_fly(nearby) {
+      expect model.annoyed(nearby) >= annoyed - 1e-6
+    }
+  }
+}
+
+test "on tiny airports with exits and bans, the search finds the best of all allocations" {
+  set_time_limit(300s)
+  for seed in 0..500 {
+    (found, lowest) = found_and_lowest(seed, is_restricted: true)
+    expect found.is_near(lowest, 1e-6)
   }
 }
