@@ -122,3 +122,35 @@ test "a chain of flights goes back together, where neither could alone" {
   settle(problem, edit draft)
   expect draft.by_exit(problem) == study.exits.map(exit => exit.today)
 }
+
+test "room is made round any number of full strips, if bans leave no shorter way" {
+  // Each strip has a track and a type of its own, which may also take the next. Only the first
+  // track is over the town, and only the first type is loud.
+  count = each(4, 6)
+  sample = on_two_strips(1, 1)
+  loud = jet([(0.0, 1000.0, 160.0, 100.0), (1000.0, 1000.0, 160.0, 100.0)])
+  var study = Study {
+    ..sample,
+    strips: List.filled(count, sample.strips[0]),
+    runways: List.filled_by(count, strip => Runway { ..sample.runways[0], strip }),
+    tracks: List.filled_by(count, runway => Track { ..sample.tracks[min(runway, 1)], runway }),
+    fleet: [loud] + List.filled(count - 1, sample.fleet[0]),
+    today: [turned_by(0, count)],
+  }
+
+  for aircraft in 0..count {
+    for ahead in 2..count {
+      track = (aircraft + ahead) % count
+      study.bans.push(Ban { period: none, aircraft, runway: none, track })
+    }
+  }
+
+  expect descended(study, 20) == [turned_by(1, count)]
+}
+
+// Returns ten flights of each type, on the track that's this many after its own.
+fn turned_by(steps: Size, count: Size) -> List<List<Int>> {
+  List.filled_by(count, aircraft => {
+    List.filled_by(count, track => if track == (aircraft + steps) % count { 10 } else { 0 })
+  })
+}

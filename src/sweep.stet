@@ -73,7 +73,10 @@ fn offer<G: Guide>(
   var has_moved = false
   for _ in 0..max_offers {
     if draft.allocation[period][shift.aircraft][shift.from] == 0 { break }
-    move = with_room(problem, draft, prices, Move { period, shifts: [shift] }) else break
+    alone = Move { period, shifts: [shift] }
+    move = with_room(problem, draft, prices, alone)
+      else with_room_further_off(problem, draft, prices, alone)
+      else break
     if not guide.is_worth_trying(price_of(move, prices)) { break }
     (effect, most) = (problem.effect_of(move), draft.most_flights(problem, move))
     flights = guide.flights_to_move(problem, draft, effect, most)
@@ -90,21 +93,46 @@ const max_shifts = 3
 
 // If the move's last shift lands on a full strip, adds the cheapest shifts that make room there.
 fn with_room(problem: Problem, draft: Draft, prices: Prices, take move: Move) -> Move? {
-  vacated = problem.study.strip_of(move.shifts[0].from)
-  wanted = problem.study.strip_of(move.shifts[move.shifts.size - 1].to)
-  if wanted == vacated or draft.room[move.period][wanted] > 0 { return move }
+  wanted = overfilled_strip(problem, draft, move) else return move
   if move.shifts.size == max_shifts { return none }
-  cheapest_exits(problem, draft, prices, move, wanted)
-    .filter_map(exit => {
+  cheapest_ways_off(problem, draft, prices, move, wanted)
+    .filter_map(next => {
       var longer = copy move
-      longer.shifts.push(exit)
+      longer.shifts.push(next)
       with_room(problem, draft, prices, longer)
     })
     .min_by(longer => price_of(longer, prices))
 }
 
+// Exits and bans can leave no way to make room in `max_shifts`. Returns one of the shortest that
+// there are. It visits each strip once, as comparing all the longer ways would take too long.
+fn with_room_further_off(problem: Problem, draft: Draft, prices: Prices, move: Move) -> Move? {
+  study = problem.study
+  if study.strips.size <= max_shifts { return none }
+  var queue: List<Move> = [move], reached = Set<Size>(), at = 0
+  while queue.get(at) is some(shorter) {
+    wanted = overfilled_strip(problem, draft, shorter) else return shorter
+    if not reached.has(wanted) {
+      reached.add(wanted)
+      ways = cheapest_ways_off(problem, draft, prices, shorter, wanted)
+      queue.append(ways.map(next => Move { ..shorter, shifts: shorter.shifts + [next] }))
+    }
+
+    at += 1
+  }
+
+  none
+}
+
+// Returns the strip that the move's last shift lands on, if it has no room.
+fn overfilled_strip(problem: Problem, draft: Draft, move: Move) -> Size? {
+  vacated = problem.study.strip_of(move.shifts[0].from)
+  wanted = problem.study.strip_of(move.shifts[move.shifts.size - 1].to)
+  if wanted == vacated or draft.room[move.period][wanted] > 0 { none } else { wanted }
+}
+
 // Returns the cheapest shift from this strip to each other that the move hasn't landed on.
-fn cheapest_exits(
+fn cheapest_ways_off(
   problem: Problem,
   draft: Draft,
   prices: Prices,
@@ -112,20 +140,20 @@ fn cheapest_exits(
   strip: Size,
 ) -> List<Shift> {
   study = problem.study
-  var exits: List<(F64, Shift)?> = List.filled(study.strips.size, none)
+  var ways: List<(F64, Shift)?> = List.filled(study.strips.size, none)
   for aircraft, by_track in draft.allocation[move.period] {
     for from, flights in by_track {
       if flights == 0 or study.strip_of(from) != strip { continue }
       for to in draft.targets(problem, move.period, aircraft, from) {
         price = prices[aircraft][to] - prices[aircraft][from]
-        edit exit = exits[study.strip_of(to)]
-        if exit is some((lowest, _)) and lowest <= price { continue }
+        edit way = ways[study.strip_of(to)]
+        if way is some((lowest, _)) and lowest <= price { continue }
         shift = Shift { aircraft, from, to }
-        if not shift.undoes(move.shifts[0]) { exit = (price, shift) }
+        if not shift.undoes(move.shifts[0]) { way = (price, shift) }
       }
     }
   }
 
-  for shift in move.shifts { exits[study.strip_of(shift.to)] = none }
-  exits.filter_map(exit => (try exit).1)
+  for shift in move.shifts { ways[study.strip_of(shift.to)] = none }
+  ways.filter_map(way => (try way).1)
 }
