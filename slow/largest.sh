@@ -1,8 +1,10 @@
 #!/bin/sh
-# Audits the built program, $PROGRAM, at the size of a major airport. It takes about 6 minutes.
+# Audits the built program, $PROGRAM, at the size of a major airport, without exits and with them.
+# It takes about 15 minutes.
 set -eu
-audit=$(cd "$(dirname "$0")/../test" && pwd)/large.py
+tests=$(cd "$(dirname "$0")/../test" && pwd)
 folder=$(mktemp -d)
 trap 'rm -r "$folder"' EXIT
 cd "$folder"
-python3 "$audit" 24 30 36 2000
+python3 "$tests/large.py" 24 30 36 2000
+python3 "$tests/large_exits.py" 24 30 36 2000

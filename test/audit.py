@@ -9,12 +9,12 @@ import re
 import subprocess
 from collections import Counter, namedtuple
 
-from model import Study, place_of
+from model import Study, place_of, without_exits
 
 # The program approximates a far segment to about a millionth of its energy, and the model doesn't.
 SLACK_DB = 1e-5
 
-Findings = namedtuple("Findings", "proposed annoyed_today annoyed_as_proposed largest_rise")
+Findings = namedtuple("Findings", "shares annoyed_today annoyed_as_proposed largest_rise")
 
 
 def number(text):
@@ -31,8 +31,8 @@ def expect_rounded(text, exact, places, slack, what):
 
 def totals(flights, key):
     sums = Counter()
-    for (period, aircraft, track), count in flights.items():
-        sums[key(period, aircraft, track)] += count
+    for names, count in flights.items():
+        sums[key(*names)] += count
     return sums
 
 
@@ -44,21 +44,51 @@ def take_table(sections, title, header):
 
 
 def audit_allocation(study, sections):
-    """Checks rules 1 and 3, and returns the proposed allocation."""
-    header = ["Period", "Aircraft", "Runway", "Track", "Today", "Proposed"]
+    """Checks rules 1, 3, 10 and 11, and returns the proposed shares."""
+    header = ["Period", "Aircraft", *["Exit"] * study.has_exits, "Runway", "Track", "Today", "Proposed"]
     today, proposed = Counter(), Counter()
-    for period, aircraft, runway, track, *counts in take_table(sections, "Allocation", header):
-        key = period, aircraft, track
+    for row in take_table(sections, "Allocation", header):
+        exit = row.pop(2) if study.has_exits else None
+        period, aircraft, runway, track, *counts = row
+        key = period, aircraft, exit, track
         assert key not in proposed, f"{key} is listed twice"
         today[key], proposed[key] = (int(count.replace(",", "")) for count in counts)
         assert min(today[key], proposed[key]) >= 0 and today[key] + proposed[key] > 0, key
         expect_equal(runway, study.runway_of[track]["runway"], f"the runway of {key}")
         assert study.is_open(period, track), f"{key} has too much tailwind"
+        assert track in study.exits[exit], f"{key} doesn't serve its exit"
+        assert not study.is_banned(period, aircraft, track), f"{key} is banned"
 
-    expect_equal(+today, study.today, "today's traffic")
-    expect_equal(totals(proposed, lambda p, a, t: (p, a)),
-                 totals(study.today, lambda p, a, t: (p, a)), "the flights of each type and period")
+    orders = [list(names) for names in [study.periods, study.types, study.exits, study.runway_of]]
+    in_order = sorted(proposed, key=lambda key: [names.index(n) for names, n in zip(orders, key)])
+    expect_equal(list(proposed), in_order, "the order of the allocation")
+    expect_equal(+today, study.shares, "today's traffic")
+    expect_equal(totals(proposed, lambda p, a, e, t: (p, a, e)),
+                 totals(study.shares, lambda p, a, e, t: (p, a, e)),
+                 "the flights of each type, period and exit")
     return +proposed
+
+
+def audit_moves(study, shares):
+    """Checks rule 12: no ring of flights can take each other's places and leave fewer moved.
+
+    Such a ring is a cycle of negative cost, which the Bellman-Ford method finds.
+    """
+    steps = {}
+    for period, aircraft, exit, source in shares:
+        left = period, aircraft, exit, source
+        for target in study.tracks_for(period, aircraft, exit):
+            taken = period, aircraft, exit, target
+            cost = (shares[left] <= study.shares[left]) - (shares[taken] < study.shares[taken])
+            if target != source:
+                steps.setdefault((period, aircraft), []).append((source, target, cost))
+
+    for group, edges in steps.items():
+        lowest = Counter()
+        for _ in study.runway_of:
+            for source, target, cost in edges:
+                lowest[target] = min(lowest[target], lowest[source] + cost)
+        assert all(lowest[b] <= lowest[a] + cost for a, b, cost in edges), f"{group} trades places"
 
 
 def audit_runway_use(study, proposed, sections):
@@ -106,7 +136,7 @@ def audit_neighborhoods(study, levels, sections):
     expect_equal(sorted(listed), sorted(study.neighborhoods), "the neighborhoods")
 
 
-def audit_summary(study, proposed, levels, cap, sections):
+def audit_summary(study, shares, levels, cap, sections):
     """Checks rules 4 and 5."""
     before, after = (sum(study.annoyed(name, pair[i]) for name, pair in levels.items())
                      for i in range(2))
@@ -115,8 +145,11 @@ def audit_summary(study, proposed, levels, cap, sections):
     assert rise <= cap + SLACK_DB, f"a level rises by {rise} dB"
     assert after <= before + slack, f"{after} people would be annoyed, and only {before} are today"
 
-    departures, annoyed, largest_rise = sections.pop("Summary")
-    flights, moved = sum(study.today.values()), sum((study.today - proposed).values())
+    departures, annoyed, largest_rise, *rest = sections.pop("Summary")
+    exits, bans = (f"{count:,} {noun}{'s' * (count != 1)}" for count, noun in [
+        (len(study.exits) * study.has_exits, "exit"), (len(study.bans), "ban")])
+    expect_equal(rest, [f"Restrictions    {exits}, {bans}"] * study.is_restricted, "the restrictions")
+    flights, moved = sum(study.today.values()), sum((study.shares - shares).values())
     hours = f"{float(study.hours):,.4f}".rstrip("0").rstrip(".")
     expect_equal(departures, f"Departures      {flights:,} in {hours} hours, with {moved:,} moved",
                  "the summary")
@@ -134,7 +167,7 @@ def audit_summary(study, proposed, levels, cap, sections):
         r"Largest rise    (\S+) dB, with a cap of (\S+) dB", largest_rise).groups()
     expect_rounded(rise_text, rise, 2, SLACK_DB, "the largest rise")
     expect_equal(cap_text, f"{cap:.2f}", "the cap")
-    return Findings(proposed, before, after, rise)
+    return Findings(shares, before, after, rise)
 
 
 def level_symbol(level):
@@ -211,12 +244,14 @@ def audit(folder, cap, cell_step=1):
         sections[title.strip("= ")] = lines
 
     study = Study(folder)
-    proposed = audit_allocation(study, sections)
+    shares = audit_allocation(study, sections)
+    audit_moves(study, shares)
+    proposed = without_exits(shares)
     audit_runway_use(study, proposed, sections)
     places = map(place_of, study.neighborhoods.values())
     levels = dict(zip(study.neighborhoods, study.levels(places, [study.today, proposed])))
     audit_neighborhoods(study, levels, sections)
-    findings = audit_summary(study, proposed, levels, cap, sections)
+    findings = audit_summary(study, shares, levels, cap, sections)
     audit_maps(study, proposed, sections, cell_step)
     assert not sections, f"these sections weren't audited: {list(sections)}"
     return findings

@@ -81,12 +81,18 @@ def write_traffic():
             room[strip_of(track)] -= flights
             today[period, aircraft, track] += flights
     write("traffic", "period aircraft track flights", [[*key, n] for key, n in today.items()])
+    return today
 
 
-write_airport()
-write_fleet()
-write_traffic()
-_, before, after, largest_rise = audit(".", CAP, cell_step=7)
-print(f"{before:.1f} people are annoyed today, and {after:.1f} as proposed")
-assert round(largest_rise, 2) == CAP
-assert after < 0.95 * before
+def audit_airport():
+    _, before, after, largest_rise = audit(".", CAP, cell_step=7)
+    print(f"{before:.1f} people are annoyed today, and {after:.1f} as proposed")
+    assert round(largest_rise, 2) == CAP
+    assert after < 0.95 * before
+
+
+if __name__ == "__main__":
+    write_airport()
+    write_fleet()
+    write_traffic()
+    audit_airport()

@@ -1,15 +1,17 @@
 """A slow, plain model of a study, which works out its limits and levels from the CSV files.
 
 It shares no code with the program, and keeps things by name where the program numbers them. An
-allocation is a Counter of flights by (period, aircraft, track).
+allocation is a Counter of flights by (period, aircraft, track), and its shares are the same
+flights by (period, aircraft, exit, track). Without exits.csv, every flight's exit is None.
 """
 import csv
 import math
+import os
 from collections import Counter, namedtuple
 from fractions import Fraction
 from itertools import combinations
 
-NAME_COLUMNS = {"runway", "strip", "track", "aircraft", "neighborhood", "period"}
+NAME_COLUMNS = {"runway", "strip", "track", "aircraft", "neighborhood", "period", "exit"}
 EXACT_COLUMNS = {"hours": Fraction, "departures_per_hour": Fraction, "flights": int, "population": int}
 
 State = namedtuple("State", "flown height speed thrust")
@@ -30,6 +32,13 @@ def grouped(rows, column):
     for row in rows:
         groups.setdefault(row[column], []).append(row)
     return groups
+
+
+def without_exits(shares):
+    allocation = Counter()
+    for (period, aircraft, _, track), count in shares.items():
+        allocation[period, aircraft, track] += count
+    return allocation
 
 
 def place_of(row):
@@ -147,8 +156,10 @@ class Study:
         self.hours = sum(period["hours"] for period in self.periods.values())
         self.curve = [(row["level_db"], row["percent_annoyed"])
                       for row in read_rows(folder, "annoyance")]
-        self.today = +Counter({(row["period"], row["aircraft"], row["track"]): row["flights"]
-                               for row in read_rows(folder, "traffic")})
+        self.shares = +Counter({
+            (row["period"], row["aircraft"], row.get("exit"), row["track"]): row["flights"]
+            for row in read_rows(folder, "traffic")})
+        self.today = without_exits(self.shares)
         profiles = grouped(read_rows(folder, "profiles"), "aircraft")
         noise = grouped(read_rows(folder, "noise"), "aircraft")
         self.runway_of, self.flights = {}, {}
@@ -157,6 +168,26 @@ class Study:
             route = [place_of(row) for row in [self.runway_of[track]] + rows]
             for aircraft, profile in profiles.items():
                 self.flights[aircraft, track] = Flight(profile, noise[aircraft], route)
+
+        self.has_exits, has_bans = (os.path.exists(f"{folder}/{n}.csv") for n in ["exits", "bans"])
+        self.is_restricted = self.has_exits or has_bans
+        self.bans = read_rows(folder, "bans") if has_bans else []
+        self.exits = {None: list(self.runway_of)}
+        if self.has_exits:
+            self.exits = {name: [row["track"] for row in rows]
+                          for name, rows in grouped(read_rows(folder, "exits"), "exit").items()}
+        self.types = list(profiles)
+
+    def is_banned(self, period, aircraft, track):
+        flight = {"period": period, "aircraft": aircraft, "track": track,
+                  "runway": self.runway_of[track]["runway"]}
+        return any(all(cell in ["", flight[column]] for column, cell in ban.items())
+                   for ban in self.bans)
+
+    def tracks_for(self, period, aircraft, exit):
+        """Returns the tracks that such a flight may take."""
+        return [track for track in self.exits[exit]
+                if self.is_open(period, track) and not self.is_banned(period, aircraft, track)]
 
     def capacity(self, period, strip):
         rate = grouped(self.runways.values(), "strip")[strip][0]["departures_per_hour"]

@@ -2,8 +2,9 @@
 """Audits the built program, $PROGRAM, on small random airports in which no two things are alike.
 
 Strips, runways and periods each have their own limits, hours and penalties, and the columns and
-rows are shuffled, so a value that's taken from the wrong one shows in the report. The optional
-arguments are the first seed and the one after the last.
+rows are shuffled, so a value that's taken from the wrong one shows in the report. Each is
+audited as it is, and again with exits, bans or both. The optional arguments are the first seed and
+the one after the last.
 """
 import csv
 import math
@@ -14,7 +15,7 @@ import sys
 from collections import Counter
 
 from audit import SLACK_DB, audit, totals
-from model import Study, place_of
+from model import Study, place_of, without_exits
 
 FIRST_SEED, END_SEED = map(int, sys.argv[1:] or [0, 100])
 
@@ -111,19 +112,45 @@ def write_traffic():
     write("traffic", "period aircraft track flights", [[*key, n] for key, n in today.items()])
 
 
+def write_exits(study):
+    """Gives each track one or two exits, and splits its flights between them."""
+    names = [f"exit {i}" for i in range(rng.randint(2, 5))]
+    served = {track: rng.sample(names, rng.randint(1, 2)) for track in study.runway_of}
+    write("exits", "exit track", [[exit, track] for track in served for exit in served[track]])
+    rows = []
+    for (period, aircraft, track), count in study.today.items():
+        first = rng.randint(0, count) if len(served[track]) == 2 else count
+        rows += [[period, aircraft, exit, track, part]
+                 for exit, part in zip(served[track], [first, count - first])]
+    write("traffic", "period aircraft exit track flights", rows)
+
+
+def write_bans(study):
+    """Draws bans with any cells blank, and keeps those that today's traffic doesn't break."""
+    header, bans = "period aircraft runway track", []
+    for _ in range(rng.randint(0, 8)):
+        aircraft, track = rng.choice(list(study.flights))
+        cells = rng.choice(list(study.periods)), aircraft, study.runway_of[track]["runway"], track
+        ban = [rng.choice(["", cell]) for cell in cells]
+        study.bans = [dict(zip(header.split(), ban))]
+        if any(ban[2:]) and ban not in bans and not any(study.is_banned(*k) for k in study.today):
+            bans.append(ban)
+    write("bans", header, bans)
+
+
 def expect_no_easy_gain(study, cap, findings):
     """Tries moving each single flight. None may help, and none may go back to its track for free.
 
     A program that never moved a flight would pass the audit, but not this.
     """
     moves = {}
-    for period, aircraft, source in findings.proposed:
-        for target in study.runway_of:
-            left, taken = (period, aircraft, source), (period, aircraft, target)
-            moved = findings.proposed + Counter([taken]) - Counter([left])
+    for left in findings.shares:
+        for target in study.tracks_for(*left[:3]):
+            taken = (*left[:3], target)
+            moved = without_exits(findings.shares + Counter([taken]) - Counter([left]))
             loads = totals(moved, lambda p, a, t: (p, study.runway_of[t]["strip"]))
             fits = all(load <= study.capacity(*use) for use, load in loads.items())
-            if target != source and fits and study.is_open(period, target):
+            if taken != left and fits:
                 moves[left, taken] = moved
 
     places = map(place_of, study.neighborhoods.values())
@@ -132,7 +159,7 @@ def expect_no_easy_gain(study, cap, findings):
         if all(after - before < cap - SLACK_DB for before, after in zip(today, levels)):
             annoyed = sum(map(study.annoyed, study.neighborhoods, levels))
             assert annoyed >= findings.annoyed_as_proposed * (1 - 1e-9), f"{left} to {taken} helps"
-            if left in findings.proposed - study.today and taken in study.today - findings.proposed:
+            if left in findings.shares - study.shares and taken in study.shares - findings.shares:
                 assert annoyed > findings.annoyed_as_proposed, f"{left} can go back to {taken}"
 
 
@@ -155,6 +182,11 @@ for seed in range(FIRST_SEED, END_SEED):
     try:
         write_study(center)
         expect_no_easy_gain(Study("."), cap_db, audit(".", cap_db, cell_step=23))
+        for restrict in rng.choice([[write_exits], [write_bans], [write_exits, write_bans]]):
+            restrict(Study("."))
+        expect_no_easy_gain(Study("."), cap_db, audit(".", cap_db, cell_step=230))
     except Exception:
         print(f"seed {seed} failed")
         raise
+    for name in {"exits.csv", "bans.csv"} & set(os.listdir()):
+        os.remove(name)
