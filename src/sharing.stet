@@ -110,8 +110,14 @@ pub fn Sharing.most_places(self, way: Way, pairs: [(Size, Size)], most: Int) -> 
 pub fn Sharing.send(edit self, way: Way, from: Size, to: Size, count: Int) {
   var shares = copy @shares
   if @carry(edit shares, way, from, to, count) < count { panic("there are no hops for a shift") }
+
+  // The targets only depend on which exits have any flights on each track.
+  keeps_targets = every exit, tracks in @tracks {
+    tracks.all(track => (shares[exit][track] > 0) == (@shares[exit][track] > 0))
+  }
+
   @shares = shares
-  @find_targets()
+  if not keeps_targets { @find_targets() }
 }
 
 // Moves up to `most` places, by one shortest chain after another, and returns how many.

@@ -25,9 +25,10 @@ pub fn sweep<G: Guide>(problem: Problem, guide: G, edit draft: Draft) -> Bool {
   for period, by_aircraft in problem.allowed_tracks {
     var prices = List.filled_by(fleet_size, aircraft => track_prices(problem, gradient, aircraft))
     for aircraft, tracks in by_aircraft {
+      var is_priced = false
       for from in tracks {
         if draft.allocation[period][aircraft][from] == 0 { continue }
-        prices[aircraft] = track_prices(problem, gradient, aircraft)
+        if not is_priced { prices[aircraft] = track_prices(problem, gradient, aircraft) }
         var is_stale = false
         targets = draft.targets(problem, period, aircraft, from)
         for to in targets.sorted_by(track => prices[aircraft][track]) {
@@ -37,6 +38,7 @@ pub fn sweep<G: Guide>(problem: Problem, guide: G, edit draft: Draft) -> Bool {
           }
         }
 
+        is_priced = not is_stale
         if is_stale {
           (gradient, has_moved) = (guide.gradient(problem, draft), true)
         }
@@ -141,12 +143,15 @@ fn cheapest_ways_off(
 ) -> List<Shift> {
   study = problem.study
   var ways: List<(F64, Shift)?> = List.filled(study.strips.size, none)
+  strips = List.filled_by(study.tracks.size, track => study.strip_of(track))
+  on_strip = problem.open_tracks[move.period].filter(track => strips[track] == strip)
   for aircraft, by_track in draft.allocation[move.period] {
-    for from, flights in by_track {
-      if flights == 0 or study.strip_of(from) != strip { continue }
+    own_prices = prices[aircraft]
+    for from in on_strip {
+      if by_track[from] == 0 { continue }
       for to in draft.targets(problem, move.period, aircraft, from) {
-        price = prices[aircraft][to] - prices[aircraft][from]
-        edit way = ways[study.strip_of(to)]
+        price = own_prices[to] - own_prices[from]
+        edit way = ways[strips[to]]
         if way is some((lowest, _)) and lowest <= price { continue }
         shift = Shift { aircraft, from, to }
         if not shift.undoes(move.shifts[0]) { way = (price, shift) }
