@@ -8,14 +8,15 @@ Shares an airport's departures among its runways and tracks so that fewer people
 example/ is a made-up airport. Its report begins:
 
     == Summary ==
-    Departures      102,240 in 8,760 hours, with 75,233 moved
-    Highly annoyed  25,486.3 people today, 22,089.2 as proposed (-13.3%)
+    Departures      102,240 in 8,760 hours, with 27,490 moved
+    Highly annoyed  25,486.3 people today, 23,986.7 as proposed (-5.9%)
     Largest rise    3.00 dB, with a cap of 3.00 dB
+    Restrictions    4 exits, 2 bans
 
 `--cap` is in dB, with up to two decimals. `--tries N` sets how many times to search. The same study and options always give the same report. The exit code is 1 for a mistake in the study, 2 for a wrong option or a file that can't be read, and 3 if output was lost.
 
 ## A study
-A study is a folder of eight CSV files in UTF-8. Columns may be in any order, and others are ignored. Places are in meters east (`x_m`) and north (`y_m`) of any origin, and directions are in degrees clockwise from that north.
+A study is a folder of eight CSV files in UTF-8, and two optional ones for exits and bans. Columns may be in any order, and others are ignored. Places are in meters east (`x_m`) and north (`y_m`) of any origin, and directions are in degrees clockwise from that north.
 
 | File | Columns | Each row is |
 |-|-|-|
@@ -29,6 +30,27 @@ A study is a folder of eight CSV files in UTF-8. Columns may be in any order, an
 | annoyance.csv | level_db, percent_annoyed | The next point of the annoyance curve. Beyond its ends it keeps its slope, until it reaches 0 or 100. |
 
 Levels are averaged over all the periods' hours, so **list the hours without flights too**, such as a curfew. Penalties of 0, 5 and 10 dB for day, evening and night give Lden. A strip's capacity in a period is its rate times the hours, rounded down.
+
+### Exits and bans
+Any aircraft may be given any track, unless one or both of these files say otherwise. They're read like the other eight, and one that's there but can't be read is an error.
+
+| File | Columns | Each row is |
+|-|-|-|
+| exits.csv | exit, track | A track that serves an exit, which is where a flight leaves the airport's airspace. An exit may have several tracks, and a track several exits. |
+| bans.csv | period, aircraft, runway, track | A ban on every flight that matches all of its filled cells. A blank cell matches anything. |
+
+**With exits.csv,** traffic.csv needs an `exit` column, and may have a row for each exit on the same track. Every flight keeps its exit, and may move to any track that serves it. The exit makes no difference to its noise. The allocation gets an `Exit` column, with exits in the order that they first appear. Flights never just trade places: each track's places are shared among the exits so that the fewest move, and moves are counted within each period, type and exit.
+
+**In bans.csv,** `,widebody,22,` keeps widebodies off runway 22, but not off 04, and `night-light,,,river` closes one track in one period. Bans may overlap, and the file may have only its header. **A ban can't be used to try out a closure that today's traffic breaks.** Rises are measured from today's traffic, so it has to be something that may be flown.
+
+These are mistakes in the study:
+- An unknown name, or a repeated row.
+- A track that serves no exit, if there's an exits.csv.
+- An `exit` column in traffic.csv with no exits.csv, since that file's name may be misspelled.
+- A ban with neither a runway nor a track, or whose track isn't on its runway.
+- Flights today on a track that doesn't serve their exit, or that a ban forbids. A row of 0 flights is allowed.
+
+Nothing can tell that the name of bans.csv is misspelled, so check the count in the summary's `Restrictions` line, which is there with either file.
 
 ### Slips that are refused
 These would give a believable but wrong report. The rules can't catch every such slip.

@@ -1,64 +1,76 @@
-period,aircraft,track,flights
-day-westerly,turboprop,west-north,2600
-day-westerly,turboprop,coast,5200
-day-westerly,narrowbody,west-straight,18210
-day-westerly,narrowbody,west-north,3470
-day-westerly,narrowbody,west-south,4340
-day-westerly,narrowbody,moor,4340
-day-westerly,widebody,west-straight,5200
-day-easterly,turboprop,east-north,1180
-day-easterly,turboprop,river,2370
-day-easterly,narrowbody,east-straight,8280
-day-easterly,narrowbody,east-north,1580
-day-easterly,narrowbody,east-south,1970
-day-easterly,narrowbody,hills,1970
-day-easterly,widebody,east-straight,2370
-day-light,turboprop,east-straight,950
-day-light,turboprop,river,1890
-day-light,narrowbody,west-straight,6620
-day-light,narrowbody,east-straight,1260
-day-light,narrowbody,west-south,1580
-day-light,narrowbody,moor,1580
-day-light,widebody,west-straight,1890
-evening-westerly,turboprop,west-north,570
-evening-westerly,turboprop,coast,1140
-evening-westerly,narrowbody,west-straight,3990
-evening-westerly,narrowbody,west-north,760
-evening-westerly,narrowbody,west-south,950
-evening-westerly,narrowbody,moor,950
-evening-westerly,widebody,west-straight,1140
-evening-easterly,turboprop,east-north,280
-evening-easterly,turboprop,river,570
-evening-easterly,narrowbody,east-straight,1990
-evening-easterly,narrowbody,east-north,380
-evening-easterly,narrowbody,east-south,470
-evening-easterly,narrowbody,hills,470
-evening-easterly,widebody,east-straight,570
-evening-light,turboprop,east-straight,280
-evening-light,turboprop,river,570
-evening-light,narrowbody,west-straight,1990
-evening-light,narrowbody,east-straight,380
-evening-light,narrowbody,west-south,470
-evening-light,narrowbody,moor,470
-evening-light,widebody,west-straight,570
-night-westerly,turboprop,west-north,110
-night-westerly,turboprop,coast,210
-night-westerly,narrowbody,west-straight,740
-night-westerly,narrowbody,west-north,140
-night-westerly,narrowbody,west-south,180
-night-westerly,narrowbody,moor,180
-night-westerly,widebody,west-straight,210
-night-easterly,turboprop,east-north,50
-night-easterly,turboprop,river,110
-night-easterly,narrowbody,east-straight,370
-night-easterly,narrowbody,east-north,70
-night-easterly,narrowbody,east-south,90
-night-easterly,narrowbody,hills,90
-night-easterly,widebody,east-straight,110
-night-light,turboprop,east-straight,110
-night-light,turboprop,river,210
-night-light,narrowbody,west-straight,740
-night-light,narrowbody,east-straight,140
-night-light,narrowbody,west-south,180
-night-light,narrowbody,moor,180
-night-light,widebody,west-straight,210
+period,aircraft,exit,track,flights
+day-westerly,turboprop,NORTH,west-north,2600
+day-westerly,turboprop,EAST,coast,5200
+day-westerly,narrowbody,WEST,west-straight,12750
+day-westerly,narrowbody,SOUTH,west-straight,5460
+day-westerly,narrowbody,NORTH,west-north,3470
+day-westerly,narrowbody,SOUTH,west-south,4340
+day-westerly,narrowbody,SOUTH,moor,4340
+day-westerly,widebody,WEST,west-straight,5200
+day-easterly,turboprop,WEST,east-north,1180
+day-easterly,turboprop,NORTH,river,2370
+day-easterly,narrowbody,EAST,east-straight,5800
+day-easterly,narrowbody,NORTH,east-straight,2480
+day-easterly,narrowbody,WEST,east-north,1580
+day-easterly,narrowbody,SOUTH,east-south,1970
+day-easterly,narrowbody,EAST,hills,1970
+day-easterly,widebody,EAST,east-straight,2370
+day-light,turboprop,EAST,east-straight,950
+day-light,turboprop,NORTH,river,1890
+day-light,narrowbody,WEST,west-straight,4640
+day-light,narrowbody,SOUTH,west-straight,1980
+day-light,narrowbody,EAST,east-straight,890
+day-light,narrowbody,NORTH,east-straight,370
+day-light,narrowbody,SOUTH,west-south,1580
+day-light,narrowbody,SOUTH,moor,1580
+day-light,widebody,WEST,west-straight,1890
+evening-westerly,turboprop,NORTH,west-north,570
+evening-westerly,turboprop,EAST,coast,1140
+evening-westerly,narrowbody,WEST,west-straight,2800
+evening-westerly,narrowbody,SOUTH,west-straight,1190
+evening-westerly,narrowbody,NORTH,west-north,760
+evening-westerly,narrowbody,SOUTH,west-south,950
+evening-westerly,narrowbody,SOUTH,moor,950
+evening-westerly,widebody,WEST,west-straight,1140
+evening-easterly,turboprop,WEST,east-north,280
+evening-easterly,turboprop,NORTH,river,570
+evening-easterly,narrowbody,EAST,east-straight,1400
+evening-easterly,narrowbody,NORTH,east-straight,590
+evening-easterly,narrowbody,WEST,east-north,380
+evening-easterly,narrowbody,SOUTH,east-south,470
+evening-easterly,narrowbody,EAST,hills,470
+evening-easterly,widebody,EAST,east-straight,570
+evening-light,turboprop,EAST,east-straight,280
+evening-light,turboprop,NORTH,river,570
+evening-light,narrowbody,WEST,west-straight,1400
+evening-light,narrowbody,SOUTH,west-straight,590
+evening-light,narrowbody,EAST,east-straight,270
+evening-light,narrowbody,NORTH,east-straight,110
+evening-light,narrowbody,SOUTH,west-south,470
+evening-light,narrowbody,SOUTH,moor,470
+evening-light,widebody,WEST,west-straight,570
+night-westerly,turboprop,NORTH,west-north,110
+night-westerly,turboprop,EAST,coast,210
+night-westerly,narrowbody,WEST,west-straight,520
+night-westerly,narrowbody,SOUTH,west-straight,220
+night-westerly,narrowbody,NORTH,west-north,140
+night-westerly,narrowbody,SOUTH,west-south,180
+night-westerly,narrowbody,SOUTH,moor,180
+night-westerly,widebody,WEST,west-straight,210
+night-easterly,turboprop,WEST,east-north,50
+night-easterly,turboprop,NORTH,river,110
+night-easterly,narrowbody,EAST,east-straight,260
+night-easterly,narrowbody,NORTH,east-straight,110
+night-easterly,narrowbody,WEST,east-north,70
+night-easterly,narrowbody,SOUTH,east-south,90
+night-easterly,narrowbody,EAST,hills,90
+night-easterly,widebody,EAST,east-straight,110
+night-light,turboprop,EAST,east-straight,110
+night-light,turboprop,NORTH,river,210
+night-light,narrowbody,WEST,west-straight,520
+night-light,narrowbody,SOUTH,west-straight,220
+night-light,narrowbody,EAST,east-straight,100
+night-light,narrowbody,NORTH,east-straight,40
+night-light,narrowbody,SOUTH,west-south,180
+night-light,narrowbody,SOUTH,moor,180
+night-light,widebody,WEST,west-straight,210

@@ -1,0 +1,3 @@
+period,aircraft,runway,track
+,widebody,04,
+,widebody,22,
