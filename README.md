@@ -66,27 +66,31 @@ These would give a believable but wrong report. The rules can't catch every such
 
 **The cap protects the listed points.** Places between them can rise by more, as the map of the change shows. List every place that matters, with a population of 0 if need be.
 
-**The allocation is the best that was found,** and a better one may exist. The search finds the best one on all 1,200 tiny airports in the tests, where every allocation can be tried, but on one of 1,600 small random airports, a looser cap gave a proposal that was 2.5% worse. More `--tries` can help. The example takes under a second. An airport with 24 periods, 30 aircraft types, 36 tracks and 2,000 neighborhoods takes about 45 seconds on four cores.
+**The allocation is the best that was found,** and a better one may exist. The search finds the best one on all 1,200 tiny airports in the tests, and on 500 with exits and bans, where every allocation can be tried, but on one of 1,600 small random airports, a looser cap gave a proposal that was 2.5% worse. More `--tries` can help. The example takes under a second. An airport with 24 periods, 30 aircraft types, 36 tracks and 2,000 neighborhoods takes about 45 seconds on four cores, and with eight exits of nine tracks each, from half as long to half as long again.
 
 ## What's proved, and what's tested
 **Checked on every run.** The search isn't proved. Its answer goes through a check, which is proved to pass an allocation that keeps these rules, and no other. If the search ever broke one, the program would stop and print no report.
 - Each aircraft type has exactly as many whole flights in each period as it has today.
+- With exits, so does each exit, and its flights are all on tracks that serve it. The exits' flights add up to those that the capacities and the levels are judged on.
+- No flight matches all the filled cells of any ban.
 - Every runway belongs to a strip, and neither a strip nor a runway has more departures in a period than the strip's rate times the hours.
 - Two runways that face each other have no more departures between them than one strip has room for. Working out which face each other is only tested.
 - No flight uses a runway that's closed by its tailwind. Working out which are closed is only tested.
 - No neighborhood's level rises by more than the cap, and no more people are annoyed than today. The levels that are compared are proved to be those at the study's own neighborhoods, for today's traffic and for the allocation. The acoustics, the adding up of flights into a level, and the count of people annoyed are only tested.
 
 **Proved.**
-- A study is only accepted if today's traffic keeps the capacities and uses no closed runway, and if the runways that were found to face each other are on the same strip.
+- A study is only accepted if today's traffic keeps the capacities and the bans and uses no closed runway, and if the runways that were found to face each other are on the same strip.
 - A study is only accepted if every thrust in its profiles is from half of its noise table's lowest to one and a half times the highest, give or take a float's rounding. Reading the thrusts from the files, and the rule for a table with one thrust, are only tested.
+- An exits.csv or a bans.csv only counts as absent if the system says that nothing has that name.
 - The search is given the study that was read, and the `--cap` and `--tries` from the command line.
 - A run that succeeds, other than for `--help`, prints the report and the maps of the plan that passed the check, and nothing else. Laying that plan out as tables and maps is only tested.
 - If a file can't be read or the study is refused, nothing goes to standard output and the exit code isn't 0.
 
 The proofs don't say that the program finishes, that it never panics, or that it accepts a good study.
 
-**Only tested.** That's the rest: reading the files (and so the rule on line breaks), the levels, how good the search is, and every printed figure.
+**Only tested.** That's the rest: reading the files (and so the rule on line breaks, which exits and bans they list, and the other refusals about those), the levels, how good the search is, that the fewest flights move, and every printed figure.
 - test/audit.py takes only the proposed allocation from the built program's report. It works out the limits, levels, tables and maps again from the CSV files, by a model in Python, and compares them. The model shares no code with the program, but it follows the same acoustic method, so it can't show that the method is right.
-- That audit runs on the example, on 100 small random airports and on a large one. slow/largest.sh runs it at the size above. It checks every cell of the example's maps, and a sample of the others'.
+- That audit runs on the example, on 100 small random airports and on a large one. Each is audited with restrictions and without. slow/largest.sh runs it at the size above, and checks that exits don't double the time. It checks every cell of the example's maps, and a sample of the others'.
+- The audit also checks that no ring of flights could trade places and leave fewer moved.
 - On the small airports, moving any single flight mustn't help, and no moved flight may be free to go back.
-- The tests in src/ compare levels with sums done by hand, and with adding up a flight 2 m at a time. They check that extra points on a track change nothing, and that levels don't jump from one place to the next. They compare the search with trying every allocation, on the 200 tiny airports that it was tuned on and on 1,000 others.
+- The tests in src/ compare levels with sums done by hand, and with adding up a flight 2 m at a time. They check that extra points on a track change nothing, and that levels don't jump from one place to the next. They compare the search with trying every allocation, on the 200 tiny airports that it was tuned on, on 1,000 others, and on 500 with exits and bans. They compare the sharing of places among exits with trying every way.

@@ -37,6 +37,8 @@ fn read_files(folder: Path) -> Files {
 
 // Reading a link that leads nowhere fails with `missing` too, but that file is there.
 fn read_if_there(path: Path) -> Text? {
+  claim if succeeds and result is none { io.exists(path) returned false }
+
   if io.exists(path) { io.read_text(path) } else { none }
 }
 

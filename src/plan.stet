@@ -60,12 +60,21 @@ fn stays_on(tracks: [Size], allocation: Allocation) -> Bool {
   for by_aircraft in allocation {
     for by_track in by_aircraft {
       for track, flights in by_track {
+        invariant every done in 0..track { by_track[done] == 0 or tracks.has(done) }
+
         if flights != 0 and not tracks.has(track) { return false }
       }
     }
   }
 
   true
+}
+
+spec fn covers(part: Allocation, allocation: Allocation) -> Bool {
+  part.size == allocation.size and every period, by_aircraft in allocation {
+    part[period].size == by_aircraft.size
+      and every aircraft, by_track in by_aircraft { part[period][aircraft].size == by_track.size }
+  }
 }
 
 spec fn is_sum_of(parts: [Allocation], allocation: Allocation) -> Bool {
@@ -79,6 +88,9 @@ spec fn is_sum_of(parts: [Allocation], allocation: Allocation) -> Bool {
 }
 
 fn adds_up_to(parts: [Allocation], allocation: Allocation) -> Bool {
+  proved require every part in parts { covers(part, allocation) }
+  claim result == is_sum_of(parts, allocation)
+
   for period, by_aircraft in allocation {
     for aircraft, by_track in by_aircraft {
       for track, flights in by_track {
@@ -323,6 +335,60 @@ pub fn capacity_breach(study: Study, allocation: Allocation) -> Breach? {
   none
 }
 
+// No pilot is given a track that misses their exit, or that's banned or closed. This starts from
+// each exit's own flights, which are what's printed, where the rules above start from the tracks'
+// totals.
+pub spec fn can_all_be_flown(study: Study, by_exit: [Allocation]) -> Bool {
+  every i, part in by_exit {
+    every period, by_aircraft in part {
+      every aircraft, by_track in by_aircraft {
+        every track, flights in by_track {
+          flights == 0
+            or (study.exits.get(i) is some(exit)
+              and exit.tracks.has(track)
+              and is_open(study, period, track)
+              and not is_forbidden(study, period, aircraft, track))
+        }
+      }
+    }
+  }
+}
+
+proof fn part_is_within(
+  study: Study,
+  allocation: Allocation,
+  by_exit: [Allocation],
+  i: Int,
+  period: Int,
+  aircraft: Int,
+  track: Int,
+) {
+  require keeps_exits(study, allocation, by_exit), 0 <= i < by_exit.size
+  require 0 <= period < study.periods.size,
+    0 <= aircraft < study.fleet.size,
+    0 <= track < study.tracks.size
+  claim 0 <= by_exit[i][period][aircraft][track] <= allocation[period][aircraft][track]
+
+  prove every part in by_exit { part[period][aircraft][track] >= 0 }
+}
+
+// An exit's flights on a track are among that track's.
+proof fn totals_limit_exits(study: Study, allocation: Allocation, by_exit: [Allocation]) {
+  require keeps_exits(study, allocation, by_exit)
+  require keeps_tailwinds(study, allocation), keeps_bans(study, allocation)
+  claim can_all_be_flown(study, by_exit)
+
+  prove every i, part in by_exit {
+    every period, by_aircraft in part {
+      every aircraft, by_track in by_aircraft {
+        every track, flights in by_track { 0 <= flights <= allocation[period][aircraft][track] }
+      }
+    }
+  } by {
+    part_is_within(study, allocation, by_exit, i, period, aircraft, track)
+  }
+}
+
 // No level rises by more than the cap.
 pub spec fn keeps_cap(before: [F64], after: [F64], cap: Cap) -> Bool {
   after.size == before.size
@@ -354,6 +420,7 @@ pub type Plan {
   claim keeps_exits(@study, @allocation, @by_exit)
   claim keeps_tailwinds(@study, @allocation)
   claim keeps_bans(@study, @allocation)
+  claim can_all_be_flown(@study, @by_exit)
   claim keeps_capacities(@study, @allocation)
   claim no_runway_is_overfull(@study, @allocation)
   claim no_facing_pair_is_overfull(@study, @allocation)
@@ -400,6 +467,7 @@ pub fn approve(
   after = exposure.levels(allocation)
   if cap_breach(before, after, cap) is some(breach) { fail breach }
   if not (burden(study, after) <= burden(study, before)) { fail Breach.more_annoyed }
+  proof totals_limit_exits(study, allocation, by_exit)
   proof strips_limit_runways(study, allocation)
   proof strips_limit_facing_pairs(study, allocation)
   Plan { study, cap, allocation, by_exit, before, after }

@@ -61,6 +61,7 @@ data AnnoyanceRow is Csv { level_db: Decibels, percent_annoyed: Percent }
 pub fn read_study(files: Files) -> Study {
   claim if succeeds { plan.keeps_tailwinds(result, result.today) }
   claim if succeeds { plan.keeps_capacities(result, result.today) }
+  claim if succeeds { plan.keeps_bans(result, result.today) }
   claim if succeeds { facing_runways_share_strips(result.runways) }
   claim if succeeds {
     every aircraft in result.fleet { stays_near_its_table(aircraft) }
@@ -216,6 +217,19 @@ fn read_annoyance(text: Str) -> Annoyance {
   Annoyance { percent_by_level }
 }
 
+spec fn avoids(bans: [(Source, Ban)], tracks: [Track], allocation: Allocation) -> Bool {
+  every period, by_aircraft in allocation {
+    every aircraft, by_track in by_aircraft {
+      every track, flights in by_track {
+        flights == 0
+          or (tracks.get(track) is some(details) and every entry in bans {
+            not entry.1.forbids(period, aircraft, details.runway, track)
+          })
+      }
+    }
+  }
+}
+
 // Returns today's traffic, and gives each exit its part of it.
 fn read_traffic(
   text: Str,
@@ -224,6 +238,8 @@ fn read_traffic(
   bans: [(Source, Ban)],
   edit exits: List<Exit>,
 ) -> Allocation {
+  claim if succeeds { avoids(bans, tracks, result) }
+
   if exits.is_empty() and sheet.has_column(text, "exit") {
     fail Mistake { message: "traffic.csv: there's an \"exit\" column, but no exits.csv" }
   }
@@ -231,6 +247,8 @@ fn read_traffic(
   optional: List<Str> = if exits.is_empty() { ["exit"] } else { [] }
   var today = known.no_flights(), seen = Set<(Size, Size, Size?, Size)>(), total = 0
   for (source, row) in sheet.rows<TrafficRow>("traffic.csv", text, optional) {
+    invariant avoids(bans, tracks, today)
+
     period = known.periods.find(source, row.period)
     aircraft = known.fleet.find(source, row.aircraft)
     track = known.tracks.find(source, row.track)
