@@ -38,6 +38,8 @@ pub fn read_fleet(profiles_csv: Str, noise_csv: Str) -> (List<Aircraft>, Names) 
 
   var fleet = List<Aircraft>()
   for name, rows in profiles {
+    invariant every aircraft in fleet { stays_near_its_table(aircraft) }
+
     profile = read_profile(rows)
     table_rows = tables.get(name) else fail Mistake { message: "noise.csv: \"{name}\" has no rows" }
     noise = read_noise_table(table_rows)
