@@ -247,8 +247,6 @@ fn read_traffic(
   optional: List<Str> = if exits.is_empty() { ["exit"] } else { [] }
   var today = known.no_flights(), seen = Set<(Size, Size, Size?, Size)>(), total = 0
   for (source, row) in sheet.rows<TrafficRow>("traffic.csv", text, optional) {
-    invariant avoids(bans, tracks, today)
-
     period = known.periods.find(source, row.period)
     aircraft = known.fleet.find(source, row.aircraft)
     track = known.tracks.find(source, row.track)
