@@ -66,7 +66,7 @@ These would give a believable but wrong report. The rules can't catch every such
 
 **The cap protects the listed points.** Places between them can rise by more, as the map of the change shows. List every place that matters, with a population of 0 if need be.
 
-**The allocation is the best that was found,** and a better one may exist. The search finds the best one on all 1,200 tiny airports in the tests, and on 500 with exits and bans, where every allocation can be tried, but on one of 1,600 small random airports, a looser cap gave a proposal that was 2.5% worse. More `--tries` can help. The example takes under a second. An airport with 24 periods, 30 aircraft types, 36 tracks and 2,000 neighborhoods takes about 45 seconds on four cores, and with eight exits of nine tracks each, from half as long to half as long again.
+**The allocation is the best that was found,** and a better one may exist. The search finds the best one on all 1,700 tiny airports in the tests (500 of them with exits and bans), where every allocation can be tried, but on one of 1,600 small random airports, a looser cap gave a proposal that was 2.5% worse. More `--tries` can help. The example takes under a second. An airport with 24 periods, 30 aircraft types, 36 tracks and 2,000 neighborhoods takes about 45 seconds on four cores. With eight exits of nine tracks each, it took from 0.5 to 1.5 times as long, depending on the traffic.
 
 ## What's proved, and what's tested
 **Checked on every run.** The search isn't proved. Its answer goes through a check, which is proved to pass an allocation that keeps these rules, and no other. If the search ever broke one, the program would stop and print no report.
@@ -90,7 +90,7 @@ The proofs don't say that the program finishes, that it never panics, or that it
 
 **Only tested.** That's the rest: reading the files (and so the rule on line breaks, which exits and bans they list, and the other refusals about those), the levels, how good the search is, that the fewest flights move, and every printed figure.
 - test/audit.py takes only the proposed allocation from the built program's report. It works out the limits, levels, tables and maps again from the CSV files, by a model in Python, and compares them. The model shares no code with the program, but it follows the same acoustic method, so it can't show that the method is right.
-- That audit runs on the example, on 100 small random airports and on a large one. Each is audited with restrictions and without. slow/largest.sh runs it at the size above, and checks that exits don't double the time. It checks every cell of the example's maps, and a sample of the others'.
+- That audit runs on the example, on 100 small random airports and on a large one. Each is audited with restrictions and without. The audit checks every cell of the example's maps at a cap of 3, and at least a sample of the others'. slow/largest.sh runs it at the size above, and checks that exits don't double the time.
 - The audit also checks that no ring of flights could trade places and leave fewer moved.
 - On the small airports, moving any single flight mustn't help, and no moved flight may be free to go back.
 - The tests in src/ compare levels with sums done by hand, and with adding up a flight 2 m at a time. They check that extra points on a track change nothing, and that levels don't jump from one place to the next. They compare the search with trying every allocation, on the 200 tiny airports that it was tuned on, on 1,000 others, and on 500 with exits and bans. They compare the sharing of places among exits with trying every way.
