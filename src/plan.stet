@@ -8,6 +8,9 @@ pub type Cap = Decimal(2) where 0 <= it <= 100
 
 pub fn cap_db(cap: Cap) -> F64 { F64(cap.units) / 100.0 }
 
+// The fewest flights that a row of the allocation may change by, if it changes at all.
+pub type MinMove = Int where 1 <= it <= 1_000_000
+
 // Two sums of the same energy can differ in their last digit, which mustn't count as a rise.
 const rounding_db = 1e-9
 
@@ -16,6 +19,7 @@ pub type Breach =
   | exits_changed
   | tailwind(period: Size, track: Size)
   | banned
+  | small_change
   | capacity(period: Size, strip: Size, flights: Int)
   | rise(neighborhood: Size)
   | more_annoyed
@@ -389,6 +393,68 @@ proof fn totals_limit_exits(study: Study, allocation: Allocation, by_exit: [Allo
   }
 }
 
+// No row differs from today's by 1 to `min_move` - 1 flights.
+pub spec fn has_no_small_change(today: Allocation, allocation: Allocation, min_move: Int) -> Bool {
+  every period, by_aircraft in allocation {
+    every aircraft, by_track in by_aircraft {
+      every track, flights in by_track {
+        today.get(period) is some(types)
+          and types.get(aircraft) is some(tracks)
+          and tracks.get(track) is some(before)
+          and (flights == before or flights >= before + min_move or flights <= before - min_move)
+      }
+    }
+  }
+}
+
+// With exits, each one has rows of its own.
+pub spec fn keeps_min_move(
+  study: Study,
+  allocation: Allocation,
+  by_exit: [Allocation],
+  min_move: MinMove?,
+) -> Bool {
+  if min_move is some(least) {
+    if study.exits.is_empty() {
+      has_no_small_change(study.today, allocation, least)
+    } else {
+      every i, part in by_exit {
+        study.exits.get(i) is some(exit) and has_no_small_change(exit.today, part, least)
+      }
+    }
+  }
+}
+
+fn differs_a_little(today: Allocation, allocation: Allocation, min_move: MinMove) -> Bool {
+  claim result == not has_no_small_change(today, allocation, min_move)
+
+  for period, by_aircraft in allocation {
+    for aircraft, by_track in by_aircraft {
+      for track, flights in by_track {
+        if 0 < (flights - today[period][aircraft][track]).abs() < min_move { return true }
+      }
+    }
+  }
+
+  false
+}
+
+pub fn has_small_change(
+  study: Study,
+  allocation: Allocation,
+  by_exit: [Allocation],
+  min_move: MinMove,
+) -> Bool {
+  claim result == not keeps_min_move(study, allocation, by_exit, min_move)
+
+  if study.exits.is_empty() { return differs_a_little(study.today, allocation, min_move) }
+  for i, part in by_exit {
+    if differs_a_little(study.exits[i].today, part, min_move) { return true }
+  }
+
+  false
+}
+
 // No level rises by more than the cap.
 pub spec fn keeps_cap(before: [F64], after: [F64], cap: Cap) -> Bool {
   after.size == before.size
@@ -411,6 +477,7 @@ fn cap_breach(before: [F64], after: [F64], cap: Cap) -> Breach? {
 pub type Plan {
   pub readonly study: read Study,
   pub readonly cap: Cap,
+  pub readonly min_move: MinMove?,
   pub readonly allocation: Allocation,
   pub readonly by_exit: List<Allocation>,  // empty if the study has no exits
   pub readonly before: List<F64>,
@@ -421,6 +488,7 @@ pub type Plan {
   claim keeps_tailwinds(@study, @allocation)
   claim keeps_bans(@study, @allocation)
   claim can_all_be_flown(@study, @by_exit)
+  claim keeps_min_move(@study, @allocation, @by_exit, @min_move)
   claim keeps_capacities(@study, @allocation)
   claim no_runway_is_overfull(@study, @allocation)
   claim no_facing_pair_is_overfull(@study, @allocation)
@@ -437,13 +505,17 @@ pub fn approve(
   cap: Cap,
   take allocation: Allocation,
   take by_exit: List<Allocation> = [],
+  min_move: MinMove? = none,
 ) -> Plan {
   from study
   proved require facing_runways_share_strips(study.runways)
   proved require Exposure.of_neighborhoods(study) returns _
   proved require identical(exposure, Exposure.of_neighborhoods(study))
   claim if succeeds { result.allocation == old allocation and result.cap == cap }
-  claim if succeeds { result.by_exit == old by_exit }
+  claim if succeeds {
+    result.by_exit == old by_exit and result.min_move == min_move
+  }
+
   claim if succeeds { identical(result.study, study) }
 
   // Nothing is refused that keeps the rules.
@@ -451,6 +523,7 @@ pub fn approve(
       and keeps_exits(study, old allocation, old by_exit)
       and keeps_tailwinds(study, old allocation)
       and keeps_bans(study, old allocation)
+      and keeps_min_move(study, old allocation, old by_exit, min_move)
       and keeps_capacities(study, old allocation)
       and keeps_cap(exposure.levels(study.today), exposure.levels(old allocation), cap)
       and burden(study, exposure.levels(old allocation))
@@ -462,6 +535,10 @@ pub fn approve(
   if not has_same_exits(study, allocation, by_exit) { fail Breach.exits_changed }
   if tailwind_breach(study, allocation) is some(breach) { fail breach }
   if breaks_a_ban(study, allocation) { fail Breach.banned }
+  if min_move is some(least) and has_small_change(study, allocation, by_exit, least) {
+    fail Breach.small_change
+  }
+
   if capacity_breach(study, allocation) is some(breach) { fail breach }
   before = exposure.levels(study.today)
   after = exposure.levels(allocation)
@@ -470,5 +547,5 @@ pub fn approve(
   proof totals_limit_exits(study, allocation, by_exit)
   proof strips_limit_runways(study, allocation)
   proof strips_limit_facing_pairs(study, allocation)
-  Plan { study, cap, allocation, by_exit, before, after }
+  Plan { study, cap, min_move, allocation, by_exit, before, after }
 }

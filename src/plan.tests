@@ -6,8 +6,9 @@ fn approves(
   cap: Cap,
   allocation: Allocation,
   by_exit: List<Allocation> = [],
+  min_move: MinMove? = none,
 ) -> Bool {
-  plan = approve(study, Exposure.of_neighborhoods(study), cap, allocation, by_exit)
+  plan = approve(study, Exposure.of_neighborhoods(study), cap, allocation, by_exit, min_move)
   plan.allocation == allocation and plan.by_exit == by_exit
 }
 
@@ -98,4 +99,33 @@ test "a rise may reach the cap, but not pass it by more than rounding" {
   expect cap_breach([50.0, 40.0], [49.0, 43.0], 3) is none
   expect cap_breach([50.0, 40.0], [49.0, 43.000000002], 3) == :rise(1)
   expect cap_breach([50.0], [each(F64.infinity(), F64.infinity() * 0.0)], 100) == :rise(0)
+}
+
+test "a row may stay as it is, or change by the minimum or more" {
+  study = town_and_village()
+  expect approves(study, 100, [[[90, 10]]], min_move: 1_000_000)
+  expect approves(study, 100, [[[80, 20]]], min_move: each(1, 9, 10))
+  expect approves(study, 100, [[[80, 20]]], min_move: 11) fails :small_change
+  expect approves(study, 100, [[[89, 11]]], min_move: 2) fails :small_change
+}
+
+test "small changes in different periods, types, tracks or exits don't add up to a large one" {
+  sample = town_and_village()
+  periods = Study { ..sample, periods: [calm(24), calm(24)], today: [[[9, 1]], [[9, 1]]] }
+  expect approves(periods, 100, [[[4, 6]], [[4, 6]]], min_move: 10) fails :small_change
+
+  types = Study { ..sample, fleet: sample.fleet + sample.fleet, today: [[[9, 1], [9, 1]]] }
+  expect approves(types, 100, [[[4, 6], [4, 6]]], min_move: 10) fails :small_change
+
+  tracks = Study { ..sample, tracks: sample.tracks + sample.tracks, today: [[[20, 9, 20, 9]]] }
+  allocation: Allocation = each([[[15, 19, 15, 9]]], [[[10, 14, 20, 14]]])
+  expect approves(tracks, 100, allocation, min_move: 10) fails :small_change
+
+  exits = Study {
+    ..sample,
+    exits: List.filled(2, Exit { name: "exit", tracks: [0, 1], today: [[[45, 5]]] }),
+  }
+
+  expect approves(exits, 100, [[[80, 20]]], [[[[45, 5]]], [[[35, 15]]]], 10)
+  expect approves(exits, 100, [[[80, 20]]], [[[[40, 10]]], [[[40, 10]]]], 10) fails :small_change
 }

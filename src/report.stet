@@ -33,6 +33,7 @@ fn summary(plan: Plan) -> Text {
     rows.push(["Restrictions", "{exits}, {bans}"])
   }
 
+  if plan.min_move is some(least) { rows.push(["Minimum move", least.with_noun("flight")]) }
   section("Summary", [:left, :left], rows)
 }
 

@@ -60,3 +60,10 @@ test "a change that rounds to zero has no sign" {
   expect [-0.004, 0.004, -0.006, 1.0].map(change => signed(change, 2))
     == ["0.00", "0.00", "-0.01", "+1.00"]
 }
+
+test "a minimum move is the summary's last line" {
+  study = Study { ..town_and_village(), has_bans_file: true }
+  (min_move, words) = each((1, "1 flight"), (2, "2 flights"), (1_000_000, "1,000,000 flights"))
+  plan = approve(study, Exposure.of_neighborhoods(study), 3, study.today, min_move: min_move)
+  expect summary(plan).ends_with("\nRestrictions    0 exits, 0 bans\nMinimum move    {words}\n")
+}
