@@ -1,5 +1,6 @@
 // Shares the places that one type has on each track, in one period, among the exits.
 import graph
+import ./counts { Counts }
 
 // A number of flights, by exit and then track.
 pub type Shares = List<List<Int>>
@@ -50,9 +51,14 @@ pub fn fewest_moves(today: Shares, tracks: [List<Size>], places: [Int]) -> Share
 data Edge { from: Int, to: Int, capacity: Int, cost: u32 = 0 }
 
 // Shares that follow a search, which only decides how many flights each track gets.
+//
+// With a minimum move, they can't be shared again afterward, since another way to move as few
+// flights may have a small change. So each shift has to leave the fewest moves, and no small
+// change.
 pub type Sharing {
   today: Shares,
   tracks: List<List<Size>>,  // those that each exit's flights may take
+  min_move: Int,
   pub readonly shares: Shares,
   pub readonly targets: List<List<Size>> = [],  // where each track can send a place
 }
@@ -66,8 +72,13 @@ pub type Way = anywhere | back
 data Hop { exit: Size, from: Size, to: Size }
 
 // It starts with the fewest moves.
-pub fn Sharing.new(take today: Shares, take tracks: List<List<Size>>, places: [Int]) -> Sharing {
-  var sharing = Sharing { shares: fewest_moves(today, tracks, places), today, tracks }
+pub fn Sharing.new(
+  take today: Shares,
+  take tracks: List<List<Size>>,
+  places: [Int],
+  min_move: Int = 1,
+) -> Sharing {
+  var sharing = Sharing { shares: fewest_moves(today, tracks, places), today, tracks, min_move }
   sharing.find_targets()
   sharing
 }
@@ -106,18 +117,118 @@ pub fn Sharing.most_places(self, way: Way, pairs: [(Size, Size)], most: Int) -> 
   possible
 }
 
-// `count` is at most what `most_places` returns.
-pub fn Sharing.send(edit self, way: Way, from: Size, to: Size, count: Int) {
-  var shares = copy @shares
-  if @carry(edit shares, way, from, to, count) < count { panic("there are no hops for a shift") }
+// Returns how many places can go from one track to another, and leave no small change.
+pub fn Sharing.counts(self, way: Way, from: Size, to: Size) -> Counts {
+  var counts = Counts()
+  for chain in @chains(@shares, way, from, to) { counts.add_all(@counts_of(@shares, way, chain)) }
+  counts
+}
 
-  // The targets only depend on which exits have any flights on each track.
+// Returns whether just this many places can go between each of these pairs of tracks in turn.
+pub fn Sharing.can_send(self, way: Way, pairs: [(Size, Size)], count: Int) -> Bool {
+  var shares = copy @shares
+  for (from, to) in pairs {
+    shares = @after_sending(shares, way, from, to, count) else return false
+  }
+
+  true
+}
+
+// `count` is one that `can_send` allows. With no minimum move, that's any up to `most_places`.
+pub fn Sharing.send(edit self, way: Way, from: Size, to: Size, count: Int) {
+  shares = @after_sending(@shares, way, from, to, count) else panic("there are no hops for a shift")
+
+  // The targets only depend on which exits have flights that may leave each track.
   keeps_targets = every exit, tracks in @tracks {
-    tracks.all(track => (shares[exit][track] > 0) == (@shares[exit][track] > 0))
+    tracks.all(track => {
+      (@may_leave(shares, :anywhere, exit, track) > 0)
+        == (@may_leave(@shares, :anywhere, exit, track) > 0)
+    })
   }
 
   @shares = shares
   if not keeps_targets { @find_targets() }
+}
+
+fn Sharing.after_sending(
+  self,
+  shares: Shares,
+  way: Way,
+  from: Size,
+  to: Size,
+  count: Int,
+) -> Shares? {
+  if @min_move == 1 {
+    var after = copy shares
+    return if @carry(edit after, way, from, to, count) == count { after } else { none }
+  }
+
+  var outcomes = List<Shares>()
+  for chain in @chains(shares, way, from, to) {
+    if not @counts_of(shares, way, chain).has(count) { continue }
+    var after = copy shares
+    follow(edit after, chain, count)
+    outcomes.push(after)
+  }
+
+  after = try outcomes.min_by(outcome => @moved(outcome))
+  places = List.filled_by(after[0].size, track => after.sum(by_track => by_track[track]))
+
+  // No sharing can move fewer flights than the tracks gain.
+  var gained = 0
+  for track, flights in places {
+    gained += max(flights - @today.sum(by_track => by_track[track]), 0)
+  }
+
+  if @moved(after) == gained { return after }
+  fewest = fewest_moves(@today, @tracks, places)
+  if @moved(after) == @moved(fewest) { return after }
+  if @has_small_change(fewest) { none } else { fewest }
+}
+
+fn Sharing.moved(self, shares: Shares) -> Int {
+  var flights = 0
+  for exit, tracks in @tracks {
+    for track in tracks { flights += max(shares[exit][track] - @today[exit][track], 0) }
+  }
+
+  flights
+}
+
+fn Sharing.has_small_change(self, shares: Shares) -> Bool {
+  any exit, tracks in @tracks {
+    tracks.any(track => 0 < (shares[exit][track] - @today[exit][track]).abs() < @min_move)
+  }
+}
+
+// Returns each way to get a place from one track to another in one hop, or else a shortest chain.
+fn Sharing.chains(self, shares: Shares, way: Way, from: Size, to: Size) -> List<List<Hop>> {
+  var chains = List<List<Hop>>()
+  if from == to { return chains }
+  for exit, tracks in @tracks {
+    if @may_leave(shares, way, exit, from) > 0
+        and tracks.has(to)
+        and @may_arrive(shares, way, exit, to) > 0 {
+      chains.push([Hop { exit, from, to }])
+    }
+  }
+
+  if not chains.is_empty() { return chains }
+  chain = @shortest_chain(shares, way, from, to)
+  if chain.is_empty() { [] } else { [chain] }
+}
+
+fn Sharing.counts_of(self, shares: Shares, way: Way, chain: [Hop]) -> Counts {
+  most = @most_along(shares, way, chain)
+  var counts = Counts.up_to(most)
+  for hop in chain {
+    (now, today) = (shares[hop.exit], @today[hop.exit])
+    counts = counts
+      .intersection(Counts.for_row(now[hop.from] - today[hop.from], @min_move, most))
+      .intersection(Counts.for_row(today[hop.to] - now[hop.to], @min_move, most))
+  }
+
+  counts
 }
 
 // Moves up to `most` places, by one shortest chain after another, and returns how many.
@@ -125,25 +236,43 @@ fn Sharing.carry(self, edit shares: Shares, way: Way, from: Size, to: Size, most
   if from == to { return most }
   var carried = 0
   while carried < most {
-    last_hops = @last_hops(shares, way, from)
-    var chain = List<Hop>(), track = to, count = most - carried
-    while last_hops[track] is some(hop) {
-      chain.push(hop)
-      count = min(count, @may_leave(shares, way, hop.exit, hop.from))
-      count = min(count, @may_arrive(shares, way, hop.exit, hop.to))
-      track = hop.from
-    }
-
+    chain = @shortest_chain(shares, way, from, to)
     if chain.is_empty() { break }
-    for hop in chain {
-      shares[hop.exit][hop.from] -= count
-      shares[hop.exit][hop.to] += count
-    }
-
+    count = min(most - carried, @most_along(shares, way, chain))
+    follow(edit shares, chain, count)
     carried += count
   }
 
   carried
+}
+
+fn follow(edit shares: Shares, chain: [Hop], count: Int) {
+  for hop in chain {
+    shares[hop.exit][hop.from] -= count
+    shares[hop.exit][hop.to] += count
+  }
+}
+
+fn Sharing.most_along(self, shares: Shares, way: Way, chain: [Hop]) -> Int {
+  var most = Int.max_value()
+  for hop in chain {
+    most = min(most, @may_leave(shares, way, hop.exit, hop.from))
+    most = min(most, @may_arrive(shares, way, hop.exit, hop.to))
+  }
+
+  most
+}
+
+// It's empty if there's none.
+fn Sharing.shortest_chain(self, shares: Shares, way: Way, from: Size, to: Size) -> List<Hop> {
+  last_hops = @last_hops(shares, way, from)
+  var chain = List<Hop>(), track = to
+  while last_hops[track] is some(hop) {
+    chain.push(hop)
+    track = hop.from
+  }
+
+  chain
 }
 
 // Returns the last hop of a shortest chain from `start` to each other track, if there is one.
@@ -170,9 +299,11 @@ fn Sharing.last_hops(self, shares: Shares, way: Way, start: Size) -> List<Hop?> 
 }
 
 fn Sharing.may_leave(self, shares: Shares, way: Way, exit: Size, track: Size) -> Int {
+  flights = shares[exit][track]
   match way {
-    :anywhere => shares[exit][track]
-    :back => shares[exit][track] - @today[exit][track]
+    :anywhere if flights < @min_move and flights == @today[exit][track] => 0
+    :anywhere => flights
+    :back => flights - @today[exit][track]
   }
 }
 

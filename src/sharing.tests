@@ -118,3 +118,47 @@ test "the way back only undoes moves, one at a time or in a chain" {
   expect sharing.most_places(:back, [(1, 0)], 99) == 4
   expect sharing.most_places(:back, [(2, 0)], 99) == 3
 }
+
+type SmallCount = Int where 1 <= it <= 4
+
+test "with a minimum move, each shift leaves the fewest moves and no small change" (
+  seed: Int,
+  shifts: List<(TrackNumber, TrackNumber, SmallCount)>,
+) {
+  (today, tracks) = random_exits(seed)
+  all = all_shares(today, tracks)
+  var sharing = Sharing(today, tracks, places_of(today), min_move: 2)
+  for (from, to, count) in shifts {
+    if not sharing.can_send(:anywhere, [(from, to)], count) { continue }
+    expect sharing.counts(:anywhere, from, to).has(count) and sharing.targets[from].has(to)
+    places = shifted(places_of(sharing.shares), [(from, to)], count)
+    sharing.send(:anywhere, from, to, count)
+    ways = all.filter(shares => places_of(shares) == places)
+    expect ways.has(sharing.shares)
+    expect ways.all(way => moves(today, way) >= moves(today, sharing.shares))
+    for exit, by_track in sharing.shares {
+      for track, flights in by_track { expect (flights - today[exit][track]).abs() != 1 }
+    }
+  }
+}
+
+fn listed(counts: Counts) -> List<Int> {
+  List.filled_by(100, count => Int(count)).filter(count => counts.has(count))
+}
+
+test "a change can grow, shrink to the minimum or be undone, and two exits' flights don't add up" {
+  var sharing = Sharing([[9, 0], [14, 0]], [[0, 1], [0, 1]], [23, 0], min_move: 10)
+  expect listed(sharing.counts(:anywhere, 0, 1)) == [10, 11, 12, 13, 14]
+  sharing.send(:anywhere, 0, 1, 12)
+  expect sharing.shares == [[9, 0], [2, 12]]
+  expect listed(sharing.counts(:anywhere, 0, 1)) == [1, 2]
+  expect listed(sharing.counts(:back, 1, 0)) == [1, 2, 12]
+}
+
+test "flights don't trade places to make a small change out of two large ones" {
+  var sharing = Sharing([[10, 0], [0, 30]], [[0, 1], [0, 1]], [10, 30], min_move: 10)
+  sharing.send(:anywhere, 0, 1, 10)
+  expect not sharing.can_send(:anywhere, [(1, 0)], 13)
+  sharing.send(:anywhere, 1, 0, 20)
+  expect sharing.shares == [[10, 0], [10, 20]]
+}
