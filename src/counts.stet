@@ -57,3 +57,6 @@ pub fn Counts.at_most(self, limit: Int) -> Int {
 pub fn Counts.at_least(self, limit: Int) -> Int? {
   @spans.filter_map(span => if span.high >= limit { max(span.low, limit) } else { none }).min()
 }
+
+// Returns those that are at either end of a span.
+pub fn Counts.ends(self) -> List<Int> { @spans.flat_map(span => [span.low, span.high]) }

@@ -29,6 +29,18 @@ TrueBurden is Guide {
     if allowed == 0 { return 0 }
     best_count(allowed, count => problem.burden_after(draft.energies, effect, count))
   }
+
+  fn best_of(self, problem: Problem, draft: Draft, effect: [F64], counts: [Int]) -> Int {
+    allowed = counts.filter(count => draft.most_within_cap(problem, effect, count) == count)
+    cheapest(allowed, count => problem.burden_after(draft.energies, effect, count))
+  }
+}
+
+// Returns the count that costs least, or 0 if none is better than that.
+pub fn cheapest(counts: [Int], cost_of: fn(Int) -> F64) -> Int {
+  (count, cost) =
+    counts.map(count => (count, cost_of(count))).min_by(((_, cost)) => cost) else return 0
+  if is_better(cost, cost_of(0)) { count } else { 0 }
 }
 
 // Doubles the count for as long as the cost doesn't rise. It also tries `most`, since levels are
@@ -131,6 +143,11 @@ fn move_if_free(problem: Problem, edit draft: Draft, move: Move) -> Bool {
     count = (free + too_many) / 2
   }
 
-  draft.apply(problem, move, effect, free, way: :back)
-  free > 0
+  flights = draft.rounded_down(problem, move, free, :back)
+  if flights < free and problem.burden_after(draft.energies, effect, flights) > burden {
+    return false
+  }
+
+  draft.apply(problem, move, effect, flights, way: :back)
+  flights > 0
 }

@@ -1,12 +1,13 @@
 // An allocation that the search is working on, and the moves that change it. Every move keeps the
-// flight counts, the exits, the bans, the capacities and the tailwind limits. The cap is left to
-// the caller.
+// flight counts, the exits, the bans, the capacities, the tailwind limits and the minimum move. The
+// cap is left to the caller.
 //
 // An exit makes no difference to the noise, so a move only says which tracks gain and lose flights.
 // The draft works out which exits' flights have to move for that, however many there are.
+import ./counts { Counts }
 import ./exposure { Exposure }
 import ./flight { decibels_of, energy_of }
-import ./plan { Cap, cap_db, strip_load }
+import ./plan { Cap, MinMove, cap_db, strip_load }
 import ./sharing { Sharing, Way }
 import ./study { Allocation, Study }
 
@@ -17,6 +18,7 @@ pub data Problem {
   open_tracks: List<List<Size>>,           // by period
   allowed_tracks: List<List<List<Size>>>,  // those that aren't banned, by period and aircraft type
   limits: List<F64>,                       // the most energy that each neighborhood may get
+  min_move: MinMove = 1,
 }
 
 // This is less than the rounding that a Plan allows, so that what fits here is always approved.
@@ -80,7 +82,7 @@ pub type Draft {
   pub readonly allocation: Allocation,
   pub readonly room: List<List<Int>>,  // by period and strip
   pub readonly energies: List<F64>,  // by neighborhood
-  sharings: List<List<Sharing>>,  // by period and aircraft type, or empty if there are no exits
+  sharings: List<List<Sharing>>,  // by period and aircraft type, if there are exits or a minimum
 }
 
 pub fn Draft.new(problem: Problem, take allocation: Allocation) -> Draft {
@@ -96,20 +98,27 @@ pub fn Draft.new(problem: Problem, take allocation: Allocation) -> Draft {
 
 fn Problem.share_among_exits(self, allocation: Allocation) -> List<List<Sharing>> {
   exits = @study.exits
-  if exits.is_empty() { return [] }
+  if exits.is_empty() and @min_move == 1 { return [] }
   List.filled_by(allocation.size, period => List.filled_by(@study.fleet.size, aircraft => {
     allowed = @allowed_tracks[period][aircraft]
+    places = allocation[period][aircraft]
+    if exits.is_empty() {
+      return Sharing([@study.today[period][aircraft]], [allowed], places, @min_move)
+    }
+
     Sharing(
       exits.map(exit => exit.today[period][aircraft]),
       exits.map(exit => exit.tracks.filter(track => allowed.has(track))),
-      allocation[period][aircraft],
+      places,
+      @min_move,
     )
   }))
 }
 
-// Shares the same places among the exits again, so that no flights have just traded places.
+// Shares the same places among the exits again, so that no flights have just traded places. With a
+// minimum move, none ever do.
 pub fn Draft.reshare(edit self, problem: Problem) {
-  @sharings = problem.share_among_exits(@allocation)
+  if problem.min_move == 1 { @sharings = problem.share_among_exits(@allocation) }
 }
 
 // Returns each exit's part of the allocation.
@@ -149,6 +158,18 @@ pub fn Draft.keeps_cap(self, problem: Problem) -> Bool {
 // Returns how many flights the move can take, given the flights that there are, their exits, the
 // bans and the strips' room.
 pub fn Draft.most_flights(self, problem: Problem, move: Move) -> Int {
+  if problem.min_move > 1 { return @counts(problem, move).at_most(Int.max_value()) }
+  var most = @most_that_fit(problem, move)
+  if most == 0 or @sharings.is_empty() { return most }
+  for aircraft, shifts in move.shifts.group_by(shift => shift.aircraft) {
+    pairs = shifts.map(shift => (shift.from, shift.to))
+    most = @sharings[move.period][aircraft].most_places(:anywhere, pairs, most)
+  }
+
+  most
+}
+
+fn Draft.most_that_fit(self, problem: Problem, move: Move) -> Int {
   study = problem.study
   var most = Int.max_value()
   for shift in move.shifts {
@@ -160,13 +181,47 @@ pub fn Draft.most_flights(self, problem: Problem, move: Move) -> Int {
     if gain > 0 { most = min(most, @room[move.period][strip] / gain) }
   }
 
-  if @sharings.is_empty() { return most }
-  for aircraft, shifts in move.shifts.group_by(shift => shift.aircraft) {
-    pairs = shifts.map(shift => (shift.from, shift.to))
-    most = @sharings[move.period][aircraft].most_places(:anywhere, pairs, most)
+  most
+}
+
+// With a minimum move, returns the numbers of flights that fit, and that suit each of the shifts.
+pub fn Draft.counts(self, problem: Problem, move: Move, way: Way = :anywhere) -> Counts {
+  var counts = Counts.up_to(@most_that_fit(problem, move))
+  for shift in move.shifts {
+    if not counts.is_empty() {
+      counts = counts.intersection(@counts_for(move.period, shift, way))
+    }
   }
 
-  most
+  counts
+}
+
+// With a minimum move, returns the numbers of flights that the shift could take, if there were
+// room.
+pub fn Draft.counts_for(self, period: Size, shift: Shift, way: Way = :anywhere) -> Counts {
+  @sharings[period][shift.aircraft].counts(way, shift.from, shift.to)
+}
+
+// Returns whether the move can take one of its `counts`. It can't if flights would trade places, or
+// if two of its shifts need the same ones. This is slow, so it's asked last.
+pub fn Draft.can_take(self, move: Move, flights: Int, way: Way = :anywhere) -> Bool {
+  move.shifts.group_by(shift => shift.aircraft).all((aircraft, shifts) => {
+    pairs = shifts.map(shift => (shift.from, shift.to))
+    @sharings[move.period][aircraft].can_send(way, pairs, flights)
+  })
+}
+
+// Returns the most flights, up to a number that fits, that the minimum move lets the move take.
+pub fn Draft.rounded_down(
+  self,
+  problem: Problem,
+  move: Move,
+  flights: Int,
+  way: Way = :anywhere,
+) -> Int {
+  if problem.min_move == 1 { return flights }
+  count = @counts(problem, move, way).at_most(flights)
+  if count > 0 and @can_take(move, count, way) { count } else { 0 }
 }
 
 // Returns the energy that each neighborhood gains for each flight that the move takes.

@@ -1,11 +1,11 @@
-// share-noise STUDY --cap DB [--tries N]
+// share-noise STUDY --cap DB [--tries N] [--min-move N]
 //
 // Reads a study's files, finds a plan, and prints it. Only this module touches the outside world.
 import cli
 import io
 import system
 import ./maps { maps }
-import ./plan { Cap }
+import ./plan { Cap, MinMove }
 import ./reading { Files, read_study }
 import ./report { report }
 import ./search { Tries, share_out, usual_tries }
@@ -13,12 +13,15 @@ import ./sheet { Mistake }
 
 // Shares an airport's departures among its runways and tracks, so that fewer people are annoyed.
 data Options {
-  study: cli.File,  // the folder of CSV files that README.md describes
-  cap: Cap,         // the most that any neighborhood's level may rise
-  tries: Tries?,    // how many times to search; 4 to 64 by default, by the study's size
+  study: cli.File,     // the folder of CSV files that README.md describes
+  cap: Cap,            // the most that any neighborhood's level may rise
+  tries: Tries?,       // how many times to search; 4 to 64 by default, by the study's size
+  min_move: MinMove?,  // change each row of the allocation by N flights or more, or not at all
 }
 
-Options is cli.Cli { study as "STUDY", cap as "--cap DB", tries as "--tries N" }
+Options is cli.Cli {
+  study as "STUDY", cap as "--cap DB", tries as "--tries N", min_move as "--min-move N"
+}
 
 fn read_files(folder: Path) -> Files {
   Files {
@@ -44,11 +47,12 @@ fn read_if_there(path: Path) -> Text? {
 
 fn run(options: Options) -> Text {
   // The search gets the study that was read, and the options that were given.
-  claim before share_out(study, cap, tries) {
+  claim before share_out(study, cap, tries, min_move) {
     last read_study returned given
       and identical(study, given)
       and cap == options.cap
       and tries == (options.tries else usual_tries(study))
+      and min_move == options.min_move
   }
 
   // The tables and the maps are of the plan that it found.
@@ -57,7 +61,7 @@ fn run(options: Options) -> Text {
   }
 
   study = read_study(read_files(options.study.path()))
-  plan = share_out(study, options.cap, options.tries else usual_tries(study))
+  plan = share_out(study, options.cap, options.tries else usual_tries(study), options.min_move)
   "{report(plan)}\n{maps(plan)}"
 }
 

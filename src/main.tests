@@ -209,9 +209,9 @@ test "runways that are 61 m apart may have a strip each" with scenarios {
 }
 
 // `tables` is all of the report that comes before the maps.
-fn expect_report(files: Files, cap: Int, tables: Str) {
+fn expect_report(files: Files, cap: Int, tables: Str, options: Str = "") {
   with_files(files, () => {
-    result = run_command("s --cap {cap}")
+    result = run_command("s --cap {cap} {options}")
     expect result.exit_code == 0 and result.stdout.cut_text("\n\n== Map").0 == tables
   })
 }
@@ -425,6 +425,239 @@ test "an exit column is refused without an exits.csv" with scenarios {
     Files { ..two_exit_files(), exits: none },
     `traffic.csv: there's an "exit" column, but no exits.csv`,
   )
+}
+
+// The three runways, by day and by night, with hardly anyone to the west.
+fn day_and_night_files() -> Files {
+  Files {
+    ..three_runway_files(),
+    neighborhoods: three_places(20_000, 9000, 100),
+    periods: "period,hours,wind_from_deg,wind_kt,penalty_db\nday,16,0,0,0\nnight,8,0,0,10\n",
+    annoyance: "level_db,percent_annoyed\n10,0\n70,60\n",
+    traffic: "period,aircraft,track,flights\n"
+      + "day,jet,east,21\nday,jet,west,16\nnight,jet,east,4\nnight,jet,west,5\n",
+  }
+}
+
+test "a small change is left out, and a large one is kept" with scenarios {
+  expect_report(
+    day_and_night_files(),
+    10,
+    """
+      == Summary ==
+      Departures      46 in 24 hours, with 21 moved
+      Highly annoyed  9,611.6 people today, 9,246.9 as proposed (-3.8%)
+      Largest rise    1.20 dB, with a cap of 10.00 dB
+      Minimum move    10 flights
+
+      == Allocation ==
+      Period  Aircraft  Runway  Track  Today  Proposed
+      day     jet       09      east      21         0
+      day     jet       27      west      16        37
+      night   jet       09      east       4         4
+      night   jet       27      west       5         5
+
+      == Runway use ==
+      Period  Strip  Today  Proposed  Capacity
+      day     09/27     37        37        96
+      night   09/27      9         9        48
+
+      == Neighborhoods that gain ==
+      Name       People  Today dB  Proposed dB  Change dB  Annoyed +/-
+      Eastfield  20,000     51.12        49.29      -1.83       -366.0
+
+      == Neighborhoods that lose ==
+      Name      People  Today dB  Proposed dB  Change dB  Annoyed +/-
+      Westgate     100     51.46        52.66      +1.20         +1.2
+
+      == Neighborhoods with no change ==
+      Name       People  Today dB  Proposed dB  Change dB  Annoyed +/-
+      Southtown   9,000     24.96        24.96       0.00          0.0
+      """,
+    "--min-move 10",
+  )
+}
+
+test "a change of exactly the minimum is enough" with scenarios {
+  (min_move, words) = each((4, "4 flights"), (1, "1 flight"))
+  expect_report(
+    day_and_night_files(),
+    10,
+    """
+      == Summary ==
+      Departures      46 in 24 hours, with 25 moved
+      Highly annoyed  9,611.6 people today, 3,828.0 as proposed (-60.2%)
+      Largest rise    2.84 dB, with a cap of 10.00 dB
+      Minimum move    {words}
+
+      == Allocation ==
+      Period  Aircraft  Runway  Track  Today  Proposed
+      day     jet       09      east      21         0
+      day     jet       27      west      16        37
+      night   jet       09      east       4         0
+      night   jet       27      west       5         9
+
+      == Runway use ==
+      Period  Strip  Today  Proposed  Capacity
+      day     09/27     37        37        96
+      night   09/27      9         9        48
+
+      == Neighborhoods that gain ==
+      Name       People  Today dB  Proposed dB  Change dB  Annoyed +/-
+      Eastfield  20,000     51.12        22.18     -28.93     -5,786.5
+
+      == Neighborhoods that lose ==
+      Name      People  Today dB  Proposed dB  Change dB  Annoyed +/-
+      Westgate     100     51.46        54.30      +2.84         +2.8
+
+      == Neighborhoods with no change ==
+      Name       People  Today dB  Proposed dB  Change dB  Annoyed +/-
+      Southtown   9,000     24.96        24.96       0.00          0.0
+      """,
+    "--min-move {min_move}",
+  )
+}
+
+test "if no change is large enough, nothing kinder is found" with scenarios {
+  expect_report(
+    day_and_night_files(),
+    10,
+    """
+      == Summary ==
+      Departures      46 in 24 hours, with 0 moved
+      Highly annoyed  9,611.6 people today, 9,611.6 as proposed (nothing kinder than today was found)
+      Largest rise    0.00 dB, with a cap of 10.00 dB
+      Minimum move    1,000 flights
+
+      == Allocation ==
+      Period  Aircraft  Runway  Track  Today  Proposed
+      day     jet       09      east      21        21
+      day     jet       27      west      16        16
+      night   jet       09      east       4         4
+      night   jet       27      west       5         5
+
+      == Runway use ==
+      Period  Strip  Today  Proposed  Capacity
+      day     09/27     37        37        96
+      night   09/27      9         9        48
+
+      == Neighborhoods with no change ==
+      Name       People  Today dB  Proposed dB  Change dB  Annoyed +/-
+      Eastfield  20,000     51.12        51.12       0.00          0.0
+      Southtown   9,000     24.96        24.96       0.00          0.0
+      Westgate      100     51.46        51.46       0.00          0.0
+      """,
+    "--min-move 1000",
+  )
+}
+
+test "small changes on two tracks don't add up to a large one" with scenarios {
+  traffic = "period,aircraft,track,flights\n"
+    + "day,jet,east,6\nday,jet,south,6\nday,jet,west,8\nnight,jet,east,10\nnight,jet,west,4\n"
+  expect_report(
+    Files { ..day_and_night_files(), traffic },
+    10,
+    """
+      == Summary ==
+      Departures      34 in 24 hours, with 10 moved
+      Highly annoyed  11,893.3 people today, 9,417.2 as proposed (-20.8%)
+      Largest rise    4.88 dB, with a cap of 10.00 dB
+      Minimum move    10 flights
+
+      == Allocation ==
+      Period  Aircraft  Runway  Track  Today  Proposed
+      day     jet       09      east       6         6
+      day     jet       27      west       8         8
+      day     jet       18      south      6         6
+      night   jet       09      east      10         0
+      night   jet       27      west       4        14
+
+      == Runway use ==
+      Period  Strip  Today  Proposed  Capacity
+      day     09/27     14        14        96
+      day     18/36      6         6        96
+      night   09/27     14        14        48
+
+      == Neighborhoods that gain ==
+      Name       People  Today dB  Proposed dB  Change dB  Annoyed +/-
+      Eastfield  20,000     53.52        41.11     -12.41     -2,481.1
+
+      == Neighborhoods that lose ==
+      Name      People  Today dB  Proposed dB  Change dB  Annoyed +/-
+      Westgate     100     50.08        54.96      +4.88         +4.9
+
+      == Neighborhoods with no change ==
+      Name       People  Today dB  Proposed dB  Change dB  Annoyed +/-
+      Southtown   9,000     45.00        45.00       0.00          0.0
+      """,
+    "--min-move 10",
+  )
+}
+
+test "a small change to one exit can't join a large one to another" with scenarios {
+  files = Files {
+    ..day_and_night_files(),
+    exits: "exit,track\nPORT,east\nPORT,west\nLAKE,east\nLAKE,west\nHILL,south\n",
+    traffic: "period,aircraft,exit,track,flights\nday,jet,PORT,east,3\n"
+      + "day,jet,LAKE,east,24\nday,jet,LAKE,west,20\nday,jet,HILL,south,5\n",
+  }
+
+  expect_report(
+    files,
+    10,
+    """
+      == Summary ==
+      Departures      52 in 24 hours, with 24 moved
+      Highly annoyed  10,627.6 people today, 8,730.6 as proposed (-17.8%)
+      Largest rise    3.42 dB, with a cap of 10.00 dB
+      Restrictions    3 exits, 0 bans
+      Minimum move    10 flights
+
+      == Allocation ==
+      Period  Aircraft  Exit  Runway  Track  Today  Proposed
+      day     jet       PORT  09      east       3         3
+      day     jet       LAKE  09      east      24         0
+      day     jet       LAKE  27      west      20        44
+      day     jet       HILL  18      south      5         5
+
+      == Runway use ==
+      Period  Strip  Today  Proposed  Capacity
+      day     09/27     47        47        96
+      day     18/36      5         5        96
+
+      == Neighborhoods that gain ==
+      Name       People  Today dB  Proposed dB  Change dB  Annoyed +/-
+      Eastfield  20,000     47.58        38.08      -9.50     -1,900.4
+
+      == Neighborhoods that lose ==
+      Name      People  Today dB  Proposed dB  Change dB  Annoyed +/-
+      Westgate     100     46.28        49.70      +3.42         +3.4
+
+      == Neighborhoods with no change ==
+      Name       People  Today dB  Proposed dB  Change dB  Annoyed +/-
+      Southtown   9,000     44.18        44.18       0.00          0.0
+      """,
+    "--min-move 10",
+  )
+}
+
+test "a minimum move of 1 adds a line to the summary, and no more" with scenarios {
+  with_files(each(banned_files(), exit_files()), () => {
+    expect run_command("s --cap 3 --min-move 1").stdout
+      == run_command("s --cap 3").stdout.replace(" bans\n", " bans\nMinimum move    1 flight\n")
+  })
+}
+
+test "a minimum move is a whole number from 1 to 1,000,000" with scenarios {
+  with_study(() => {
+    for value in ["0", "2.5", "-1", "1000001", "99999999999999999999", "ten", "1,000", "1e3", ""] {
+      result = run_command("s --cap 10 --min-move {value}")
+      expect result.exit_code == 2 and result.stdout == "" and result.stderr.contains("--min-move")
+    }
+
+    expect run_command("s --cap 10 --min-move 1000000").exit_code == 0
+    expect run_command("--help").stdout.contains("--min-move N")
+  })
 }
 
 test "a reader that goes away ends the tool with 141" with scenarios {

@@ -5,7 +5,7 @@ import ./descent { descend, is_better, settle }
 import ./draft { Draft, Move, Problem, Shift }
 import ./exposure { Exposure }
 import ./flight { decibels_of }
-import ./plan { Cap, Plan, approve, keeps_capacities, keeps_tailwinds }
+import ./plan { Cap, MinMove, Plan, approve, has_small_change, keeps_capacities, keeps_tailwinds }
 import ./sheet { Mistake }
 import ./study { Study, facing_runways_share_strips }
 import ./tolls { relax }
@@ -13,17 +13,23 @@ import ./wander { wander }
 
 pub type Tries = Int where 1 <= it <= 1_000_000
 
-pub fn share_out(study: read Study, cap: Cap, tries: Tries) -> Plan {
+pub fn share_out(study: read Study, cap: Cap, tries: Tries, min_move: MinMove? = none) -> Plan {
   // The search starts from today's traffic, and falls back on it.
   proved require keeps_tailwinds(study, study.today), keeps_capacities(study, study.today)
   proved require facing_runways_share_strips(study.runways)
   claim if succeeds { identical(result.study, study) and result.cap == cap }
+  claim if succeeds { result.min_move == min_move }
 
   exposure = Exposure.of_neighborhoods(study)
   check_footprints(study, exposure)
-  problem = Problem(study, exposure, cap)
-  draft = propose(problem, tries)
-  approve(study, exposure, cap, draft.allocation, draft.by_exit(problem)) catch breach {
+  var problem = Problem(study, exposure, cap), draft = propose(problem, tries)
+  if min_move is some(least)
+      and has_small_change(study, draft.allocation, draft.by_exit(problem), least) {
+    problem.min_move = least
+    draft = propose(problem, tries)
+  }
+
+  approve(study, exposure, cap, draft.allocation, draft.by_exit(problem), min_move) catch breach {
     panic("the search broke a rule: {breach}")
   }
 }
@@ -100,7 +106,8 @@ fn scatter(problem: Problem, edit draft: Draft, edit rng: random.Rng) {
           move.shifts.push(Shift { aircraft: rng.below(fleet_size), from: to, to: from })
         }
 
-        draft.apply(problem, move, problem.effect_of(move), draft.most_flights(problem, move))
+        flights = draft.rounded_down(problem, move, draft.most_flights(problem, move))
+        draft.apply(problem, move, problem.effect_of(move), flights)
       }
     }
   }

@@ -1,5 +1,6 @@
 // One pass over a draft, which offers a guide every way to shift a group of flights.
 import math
+import ./counts { Counts }
 import ./draft { Draft, Move, Problem, Shift }
 
 // Decides which moves are made.
@@ -12,6 +13,9 @@ pub trait Guide {
 
   // Returns how many flights, from 0 to `most`, should have this effect.
   flights_to_move(self, problem: Problem, draft: Draft, effect: [F64], most: Int) -> Int
+
+  // Returns whichever of these numbers of flights should have this effect, or 0 if none should.
+  best_of(self, problem: Problem, draft: Draft, effect: [F64], counts: [Int]) -> Int
 }
 
 // What one more flight would cost, by aircraft type and track, before its period's weight.
@@ -76,12 +80,15 @@ fn offer<G: Guide>(
   for _ in 0..max_offers {
     if draft.allocation[period][shift.aircraft][shift.from] == 0 { break }
     alone = Move { period, shifts: [shift] }
-    move = with_room(problem, draft, prices, alone)
-      else with_room_further_off(problem, draft, prices, alone)
+    counts: Counts? = if problem.min_move > 1 { draft.counts_for(period, shift) } else { none }
+    if counts is some(some_counts) and some_counts.is_empty() { break }
+    move = with_room(problem, draft, prices, alone, counts)
+      else with_room_further_off(problem, draft, prices, alone, counts)
       else break
     if not guide.is_worth_trying(price_of(move, prices)) { break }
     (effect, most) = (problem.effect_of(move), draft.most_flights(problem, move))
-    flights = guide.flights_to_move(problem, draft, effect, most)
+    wanted = guide.flights_to_move(problem, draft, effect, most)
+    flights = rounded(problem, guide, draft, move, effect, wanted)
     if flights == 0 { break }
     draft.apply(problem, move, effect, flights)
     has_moved = true
@@ -91,32 +98,66 @@ fn offer<G: Guide>(
   has_moved
 }
 
+// If the minimum move rules out the flights that the guide wants, it gets the nearest number below
+// or above that, or none.
+fn rounded<G: Guide>(
+  problem: Problem,
+  guide: G,
+  draft: Draft,
+  move: Move,
+  effect: [F64],
+  wanted: Int,
+) -> Int {
+  if problem.min_move == 1 or wanted == 0 { return wanted }
+  counts = draft.counts(problem, move)
+  (below, above) = (counts.at_most(wanted), counts.at_least(wanted) else 0)
+  flights = if below == wanted {
+    wanted
+  } else {
+    guide.best_of(problem, draft, effect, [below, above].filter(count => count > 0))
+  }
+
+  if flights > 0 and draft.can_take(move, flights) { flights } else { 0 }
+}
+
 const max_shifts = 3
 
 // If the move's last shift lands on a full strip, adds the cheapest shifts that make room there.
-fn with_room(problem: Problem, draft: Draft, prices: Prices, take move: Move) -> Move? {
-  wanted = overfilled_strip(problem, draft, move) else return move
+fn with_room(
+  problem: Problem,
+  draft: Draft,
+  prices: Prices,
+  take move: Move,
+  counts: Counts? = none,
+) -> Move? {
+  wanted = overfilled_strip(problem, draft, move, counts) else return move
   if move.shifts.size == max_shifts { return none }
-  cheapest_ways_off(problem, draft, prices, move, wanted)
+  cheapest_ways_off(problem, draft, prices, move, wanted, counts)
     .filter_map(next => {
       var longer = copy move
       longer.shifts.push(next)
-      with_room(problem, draft, prices, longer)
+      with_room(problem, draft, prices, longer, counts)
     })
     .min_by(longer => price_of(longer, prices))
 }
 
 // Exits and bans can leave no way to make room in `max_shifts`. Returns one of the shortest that
 // there are. It visits each strip once, as comparing all the longer ways would take too long.
-fn with_room_further_off(problem: Problem, draft: Draft, prices: Prices, move: Move) -> Move? {
+fn with_room_further_off(
+  problem: Problem,
+  draft: Draft,
+  prices: Prices,
+  move: Move,
+  counts: Counts?,
+) -> Move? {
   study = problem.study
   if study.strips.size <= max_shifts { return none }
   var queue: List<Move> = [move], reached = Set<Size>(), at = 0
   while queue.get(at) is some(shorter) {
-    wanted = overfilled_strip(problem, draft, shorter) else return shorter
+    wanted = overfilled_strip(problem, draft, shorter, counts) else return shorter
     if not reached.has(wanted) {
       reached.add(wanted)
-      ways = cheapest_ways_off(problem, draft, prices, shorter, wanted)
+      ways = cheapest_ways_off(problem, draft, prices, shorter, wanted, counts)
       queue.append(ways.map(next => Move { ..shorter, shifts: shorter.shifts + [next] }))
     }
 
@@ -127,10 +168,12 @@ fn with_room_further_off(problem: Problem, draft: Draft, prices: Prices, move: M
 }
 
 // Returns the strip that the move's last shift lands on, if it has no room.
-fn overfilled_strip(problem: Problem, draft: Draft, move: Move) -> Size? {
+fn overfilled_strip(problem: Problem, draft: Draft, move: Move, counts: Counts?) -> Size? {
   vacated = problem.study.strip_of(move.shifts[0].from)
   wanted = problem.study.strip_of(move.shifts[move.shifts.size - 1].to)
-  if wanted == vacated or draft.room[move.period][wanted] > 0 { none } else { wanted }
+  room = draft.room[move.period][wanted]
+  most = if counts is some(allowed) { allowed.at_most(room) } else { room }
+  if wanted == vacated or most > 0 { none } else { wanted }
 }
 
 // Returns the cheapest shift from this strip to each other that the move hasn't landed on.
@@ -140,6 +183,7 @@ fn cheapest_ways_off(
   prices: Prices,
   move: Move,
   strip: Size,
+  counts: Counts?,
 ) -> List<Shift> {
   study = problem.study
   var ways: List<(F64, Shift)?> = List.filled(study.strips.size, none)
@@ -154,7 +198,13 @@ fn cheapest_ways_off(
         edit way = ways[strips[to]]
         if way is some((lowest, _)) and lowest <= price { continue }
         shift = Shift { aircraft, from, to }
-        if not shift.undoes(move.shifts[0]) { way = (price, shift) }
+        if shift.undoes(move.shifts[0]) { continue }
+        if counts is some(allowed)
+            and draft.counts_for(move.period, shift).intersection(allowed).is_empty() {
+          continue
+        }
+
+        way = (price, shift)
       }
     }
   }

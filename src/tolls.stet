@@ -5,6 +5,7 @@
 // growing until it comes back. This is the augmented Lagrangian method. The burden is replaced by a
 // price on each neighborhood's energy, which follows the true gradient slowly, so that the tolls
 // have a steady, convex problem to settle on.
+import ./descent { cheapest }
 import ./draft { Draft, Problem }
 import ./sweep { Guide, sweep }
 
@@ -103,6 +104,19 @@ fn Tolls.derivatives(self, energies: [F64], effect: [F64], flights: F64) -> (F64
   (slope, curvature * @stiffness)
 }
 
+// Returns the cost, once `flights` flights have had the effect.
+fn Tolls.cost(self, energies: [F64], effect: [F64], flights: F64) -> F64 {
+  var priced = 0.0, squares = 0.0
+  for i, toll in @by_neighborhood {
+    energy = energies[i] + flights * effect[i]
+    rate = toll.rate_at(energy, @stiffness)
+    priced += toll.price * energy
+    squares += rate * rate
+  }
+
+  priced + squares / (2.0 * @stiffness)
+}
+
 const max_newton_steps = 20
 
 Tolls is Guide {
@@ -131,5 +145,9 @@ Tolls is Guide {
     }
 
     flights.round().to_int() else panic("it's from 0 to `most`")
+  }
+
+  fn best_of(self, _problem: Problem, draft: Draft, effect: [F64], counts: [Int]) -> Int {
+    cheapest(counts, count => @cost(draft.energies, effect, F64(count)))
   }
 }

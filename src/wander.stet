@@ -18,11 +18,13 @@ pub fn wander(problem: Problem, take best: Draft, edit rng: random.Rng) -> Draft
   var draft = copy best, lowest = scale, cost = 1.0
   for _ in 0..steps {
     move = random_move(problem, draft, edit rng) else continue
+    flights = random_count(problem, draft, move, edit rng)
     effect = problem.effect_of(move)
-    burden = problem.burden_after(draft.energies, effect, 1)
-    new_cost = burden / scale + excess_after(problem, draft.energies, effect)
+    burden = problem.burden_after(draft.energies, effect, flights)
+    new_cost = burden / scale + excess_after(problem, draft.energies, effect, flights)
     if not rng.chance(((cost - new_cost) / temperature).exp()) { continue }
-    draft.apply(problem, move, effect, 1)
+    if problem.min_move > 1 and not draft.can_take(move, flights) { continue }
+    draft.apply(problem, move, effect, flights)
     cost = new_cost
     if is_better(burden, lowest) and draft.keeps_cap(problem) {
       draft.recount(problem)
@@ -48,9 +50,17 @@ fn random_move(problem: Problem, draft: Draft, edit rng: random.Rng) -> Move? {
   if from != to and draft.most_flights(problem, move) > 0 { move } else { none }
 }
 
+fn random_count(problem: Problem, draft: Draft, move: Move, edit rng: random.Rng) -> Int {
+  if problem.min_move == 1 { return 1 }
+  rng.choice(draft.counts(problem, move).ends()) else panic("the move can take some flights")
+}
+
 // Returns how far over the cap the neighborhoods would be, as a sum of logarithms.
-fn excess_after(problem: Problem, energies: [F64], effect: [F64]) -> F64 {
+fn excess_after(problem: Problem, energies: [F64], effect: [F64], flights: Int) -> F64 {
   var excess = 0.0
-  for i, limit in problem.limits { excess += max((energies[i] + effect[i]) / limit, 1.0).ln() }
+  for i, limit in problem.limits {
+    excess += max((energies[i] + F64(flights) * effect[i]) / limit, 1.0).ln()
+  }
+
   excess
 }
