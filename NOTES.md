@@ -29,7 +29,7 @@
 - Two bans are repeats only if all four of their cells are the same. A row of bans.csv that's wholly blank is skipped, as in any file. A bans.csv with no rows still needs its four columns, and an exits.csv needs rows.
 - An exit counts in the summary even if it has no flights, and a ban even if it forbids nothing new.
 - A strip's directions share its capacity, and each has its own tailwind limit.
-- With `--min-move`, a proposal that has no small change anyway is left as it is. Otherwise a small change may be made larger, or other flights moved in its place, if that's kinder than leaving it out.
+- With `--min-move`, the proposal isn't just the usual one with rows struck out. A small change may be made larger, or other flights moved in its place, if that's kinder than leaving it out.
 - Any gain, however small, may move flights, even one that's only rounding between two drawings of the same track.
 - Nobody is taken to be closer than 30 m to an aircraft.
 - A rise or a tailwind that's exactly at its limit is allowed. Each comparison leaves a billionth of a dB or a knot for rounding.

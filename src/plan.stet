@@ -439,7 +439,7 @@ fn differs_a_little(today: Allocation, allocation: Allocation, min_move: MinMove
   false
 }
 
-pub fn has_small_change(
+fn has_small_change(
   study: Study,
   allocation: Allocation,
   by_exit: [Allocation],

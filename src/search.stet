@@ -5,7 +5,7 @@ import ./descent { descend, is_better, settle }
 import ./draft { Draft, Move, Problem, Shift }
 import ./exposure { Exposure }
 import ./flight { decibels_of }
-import ./plan { Cap, MinMove, Plan, approve, has_small_change, keeps_capacities, keeps_tailwinds }
+import ./plan { Cap, MinMove, Plan, approve, keeps_capacities, keeps_tailwinds }
 import ./sheet { Mistake }
 import ./study { Study, facing_runways_share_strips }
 import ./tolls { relax }
@@ -22,13 +22,8 @@ pub fn share_out(study: read Study, cap: Cap, tries: Tries, min_move: MinMove? =
 
   exposure = Exposure.of_neighborhoods(study)
   check_footprints(study, exposure)
-  var problem = Problem(study, exposure, cap), draft = propose(problem, tries)
-  if min_move is some(least)
-      and has_small_change(study, draft.allocation, draft.by_exit(problem), least) {
-    problem.min_move = least
-    draft = propose(problem, tries)
-  }
-
+  problem = Problem { ..Problem(study, exposure, cap), min_move: min_move else 1 }
+  draft = propose(problem, tries)
   approve(study, exposure, cap, draft.allocation, draft.by_exit(problem), min_move) catch breach {
     panic("the search broke a rule: {breach}")
   }

@@ -378,3 +378,82 @@ test "on tiny airports with exits and bans, the search finds the best of all all
     expect found.is_near(lowest, 1e-6)
   }
 }
+
+// Returns each way to fill the tracks that one type has in one period. Of the ways to share those
+// places among the exits that move the fewest flights, there has to be one with no small change.
+fn places_with_minimum(
+  study: Study,
+  period: Size,
+  aircraft: Size,
+  min_move: Int,
+) -> List<List<Int>> {
+  exits = if study.exits.is_empty() {
+    [Exit { name: "e", tracks: [0, 1, 2, 3], today: study.today }]
+  } else {
+    study.exits
+  }
+
+  // For each way to fill them, this has the best of its sharings: the rows' total change, and
+  // whether any is small.
+  var ways = Map<List<Int>, (Int, Bool)>()
+  ways[[0, 0, 0, 0]] = (0, false)
+  for exit in exits {
+    today = exit.today[period][aircraft]
+    var longer = Map<List<Int>, (Int, Bool)>()
+    for split in splits(today.sum()) {
+      if any track, flights in split { flights > 0 and not exit.tracks.has(track) } { continue }
+      changes = List.filled_by(4, track => (split[track] - today[track]).abs())
+      is_small = changes.any(change => 1 <= change <= min_move - 1)
+      for places, (total, has_small) in ways {
+        way = (total + changes.sum(), has_small or is_small)
+        edit best =
+          longer.get_or_insert(List.filled_by(4, track => places[track] + split[track]), way)
+        if way < best { best = way }
+      }
+    }
+
+    ways = longer
+  }
+
+  ways.filter_map((places, (_, has_small)) => if has_small { none } else { places })
+}
+
+type SampleMinimum = Int where 2 <= it <= 12
+
+test "with a minimum move, a plan keeps every rule, and no flights trade places" (
+  seed: Int,
+  limit: SampleCap,
+  min_move: SampleMinimum,
+) {
+  set_time_limit(120s)
+  study = restricted_study(seed, 2, 24)
+  model = Model(study)
+  plan = share_out(study, limit.cap, 4, min_move)
+  expect model.allows(plan.allocation, limit.db) and model.can_fly(plan.allocation)
+  for period, by_aircraft in plan.allocation {
+    for aircraft, places in by_aircraft {
+      expect places_with_minimum(study, period, aircraft, min_move).has(places)
+    }
+  }
+}
+
+test "a small change is made larger, if that lets a large one keep the cap" {
+  // With a cap of 0, the village can take 50 high flights for 5 low ones, or 10.
+  var study = town_and_village()
+  study.neighborhoods[1].place = Point { x: -2e4, y: 0.0 }
+  fleet = [(500.0, 2000.0), (2000.0, 500.0)].map(((near, far)) => {
+    jet([(0.0, near, 160.0, 50.0), (4e4, near, 160.0, 50.0), (6e4, far, 160.0, 50.0)])
+  })
+
+  study = Study { ..study, fleet, today: [[[0, 50], [50, 0]]] }
+  expect share_out(study, 0, 8).allocation == [[[5, 45], [0, 50]]]
+  expect share_out(study, 0, 8, 10).allocation == [[[10, 40], [0, 50]]]
+}
+
+test "with a minimum move, flights only go back for free as far as that minimum" {
+  // The town is below the step once 22 flights have left.
+  var study = town_and_village()
+  study.annoyance.percent_by_level = curve_through([(44.0, 0.0), (44.01, 100.0)])
+  (min_move, moved) = each((10, 22), (22, 22), (30, 30), (40, 40), (41, 0))
+  expect share_out(study, 7, 8, min_move).allocation == [[[90 - moved, 10 + moved]]]
+}
