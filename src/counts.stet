@@ -11,22 +11,30 @@ pub fn Counts.up_to(most: Int) -> Counts {
   Counts { spans: if most > 0 { [Span { low: 1, high: most }] } else { [] } }
 }
 
-// Returns the counts, up to `most`, that equal `change` or are at least `min_move` from it. Those
-// are what can be taken from a row that has gained `change` flights, or given to one that has lost
-// them.
-pub fn Counts.for_row(change: Int, min_move: Int, most: Int) -> Counts {
-  var counts = Counts()
-  counts.add(1, min(change - min_move, most))
-  counts.add(max(change, 1), min(change, most))
-  counts.add(max(change + min_move, 1), most)
-  counts
+// Keeps those that equal `change` or are at least `min_move` from it. They're what can be taken
+// from a row that has gained `change` flights, or given to one that has lost them.
+pub fn Counts.suit_row(edit self, change: Int, min_move: Int) {
+  @remove(change - min_move + 1, change - 1)
+  @remove(change + 1, change + min_move - 1)
+}
+
+fn Counts.remove(edit self, low: Int, high: Int) {
+  for i in reverse 0..@spans.size {
+    span = @spans[i]
+    if max(span.low, low) > min(span.high, high) { continue }
+    _ = @spans.swap_remove(i)
+    @add(span.low, low - 1)
+    @add(high + 1, span.high)
+  }
 }
 
 fn Counts.add(edit self, low: Int, high: Int) {
   if low <= high { @spans.push(Span { low, high }) }
 }
 
-pub fn Counts.add_all(edit self, other: Counts) { @spans.extend(other.spans) }
+pub fn Counts.add_all(edit self, take other: Counts) {
+  if @spans.is_empty() { self = other } else { @spans.extend(other.spans) }
+}
 
 pub fn Counts.intersection(self, other: Counts) -> Counts {
   var both = Counts()
@@ -37,6 +45,12 @@ pub fn Counts.intersection(self, other: Counts) -> Counts {
   }
 
   both
+}
+
+pub fn Counts.overlaps(self, other: Counts) -> Bool {
+  @spans.any(
+    first => other.spans.any(second => first.low <= second.high and second.low <= first.high)
+  )
 }
 
 pub fn Counts.is_empty(self) -> Bool { @spans.is_empty() }

@@ -1,6 +1,10 @@
 data Row { change: i8, min_move: Int where 1 <= it <= 60, most: u8 }
 
-fn Row.counts(self) -> Counts { Counts.for_row(@change, @min_move, @most) }
+fn Row.counts(self) -> Counts {
+  var counts = Counts.up_to(@most)
+  counts.suit_row(@change, @min_move)
+  counts
+}
 
 fn Row.allows(self, count: Int) -> Bool {
   left = @change - count
@@ -14,6 +18,7 @@ test "counts are those that leave a row as it is today, or far enough from that"
   limit: u8,
 ) {
   var counts = first.counts().intersection(second.counts())
+  expect first.counts().overlaps(second.counts()) == not counts.is_empty()
   counts.add_all(third.counts())
   all = List.filled_by(300, count => Int(count))
   allowed = all.filter(count => first.allows(count) and second.allows(count) or third.allows(count))

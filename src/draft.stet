@@ -169,7 +169,8 @@ pub fn Draft.most_flights(self, problem: Problem, move: Move) -> Int {
   most
 }
 
-fn Draft.most_that_fit(self, problem: Problem, move: Move) -> Int {
+// This is at least `most_flights`, and is quicker, since it doesn't count each exit's flights.
+pub fn Draft.most_that_fit(self, problem: Problem, move: Move) -> Int {
   study = problem.study
   var most = Int.max_value()
   for shift in move.shifts {

@@ -219,13 +219,11 @@ fn Sharing.chains(self, shares: Shares, way: Way, from: Size, to: Size) -> List<
 }
 
 fn Sharing.counts_of(self, shares: Shares, way: Way, chain: [Hop]) -> Counts {
-  most = @most_along(shares, way, chain)
-  var counts = Counts.up_to(most)
+  var counts = Counts.up_to(@most_along(shares, way, chain))
   for hop in chain {
     (now, today) = (shares[hop.exit], @today[hop.exit])
-    counts = counts
-      .intersection(Counts.for_row(now[hop.from] - today[hop.from], @min_move, most))
-      .intersection(Counts.for_row(today[hop.to] - now[hop.to], @min_move, most))
+    counts.suit_row(now[hop.from] - today[hop.from], @min_move)
+    counts.suit_row(today[hop.to] - now[hop.to], @min_move)
   }
 
   counts

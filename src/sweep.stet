@@ -80,19 +80,25 @@ fn offer<G: Guide>(
   for _ in 0..max_offers {
     if draft.allocation[period][shift.aircraft][shift.from] == 0 { break }
     alone = Move { period, shifts: [shift] }
-    counts: Counts? = if problem.min_move > 1 { draft.counts_for(period, shift) } else { none }
-    if counts is some(some_counts) and some_counts.is_empty() { break }
-    move = with_room(problem, draft, prices, alone, counts)
-      else with_room_further_off(problem, draft, prices, alone, counts)
+    move = with_room(problem, draft, prices, alone)
+      else with_room_further_off(problem, draft, prices, alone)
       else break
     if not guide.is_worth_trying(price_of(move, prices)) { break }
-    (effect, most) = (problem.effect_of(move), draft.most_flights(problem, move))
+    effect = problem.effect_of(move)
+
+    // The guide wants none of most moves, so a minimum move is only looked at once it wants some.
+    most = if problem.min_move > 1 {
+      draft.most_that_fit(problem, move)
+    } else {
+      draft.most_flights(problem, move)
+    }
+
     wanted = guide.flights_to_move(problem, draft, effect, most)
     flights = rounded(problem, guide, draft, move, effect, wanted)
     if flights == 0 { break }
     draft.apply(problem, move, effect, flights)
     has_moved = true
-    if flights < most { break }
+    if wanted < most { break }
   }
 
   has_moved
@@ -123,41 +129,29 @@ fn rounded<G: Guide>(
 const max_shifts = 3
 
 // If the move's last shift lands on a full strip, adds the cheapest shifts that make room there.
-fn with_room(
-  problem: Problem,
-  draft: Draft,
-  prices: Prices,
-  take move: Move,
-  counts: Counts? = none,
-) -> Move? {
-  wanted = overfilled_strip(problem, draft, move, counts) else return move
+fn with_room(problem: Problem, draft: Draft, prices: Prices, take move: Move) -> Move? {
+  wanted = overfilled_strip(problem, draft, move) else return move
   if move.shifts.size == max_shifts { return none }
-  cheapest_ways_off(problem, draft, prices, move, wanted, counts)
+  cheapest_ways_off(problem, draft, prices, move, wanted)
     .filter_map(next => {
       var longer = copy move
       longer.shifts.push(next)
-      with_room(problem, draft, prices, longer, counts)
+      with_room(problem, draft, prices, longer)
     })
     .min_by(longer => price_of(longer, prices))
 }
 
 // Exits and bans can leave no way to make room in `max_shifts`. Returns one of the shortest that
 // there are. It visits each strip once, as comparing all the longer ways would take too long.
-fn with_room_further_off(
-  problem: Problem,
-  draft: Draft,
-  prices: Prices,
-  move: Move,
-  counts: Counts?,
-) -> Move? {
+fn with_room_further_off(problem: Problem, draft: Draft, prices: Prices, move: Move) -> Move? {
   study = problem.study
   if study.strips.size <= max_shifts { return none }
   var queue: List<Move> = [move], reached = Set<Size>(), at = 0
   while queue.get(at) is some(shorter) {
-    wanted = overfilled_strip(problem, draft, shorter, counts) else return shorter
+    wanted = overfilled_strip(problem, draft, shorter) else return shorter
     if not reached.has(wanted) {
       reached.add(wanted)
-      ways = cheapest_ways_off(problem, draft, prices, shorter, wanted, counts)
+      ways = cheapest_ways_off(problem, draft, prices, shorter, wanted)
       queue.append(ways.map(next => Move { ..shorter, shifts: shorter.shifts + [next] }))
     }
 
@@ -168,27 +162,36 @@ fn with_room_further_off(
 }
 
 // Returns the strip that the move's last shift lands on, if it has no room.
-fn overfilled_strip(problem: Problem, draft: Draft, move: Move, counts: Counts?) -> Size? {
+fn overfilled_strip(problem: Problem, draft: Draft, move: Move) -> Size? {
   vacated = problem.study.strip_of(move.shifts[0].from)
   wanted = problem.study.strip_of(move.shifts[move.shifts.size - 1].to)
   room = draft.room[move.period][wanted]
-  most = if counts is some(allowed) { allowed.at_most(room) } else { room }
-  if wanted == vacated or most > 0 { none } else { wanted }
+  if wanted == vacated or room >= problem.min_move { return none }
+
+  // Fewer flights than the minimum can add to a change that's already large enough.
+  if room > 0 and draft.most_flights(problem, move) > 0 { none } else { wanted }
 }
 
-// Returns the cheapest shift from this strip to each other that the move hasn't landed on.
+// Returns the cheapest shift from this strip to each other that the move hasn't landed on. With a
+// minimum move, it has to be able to take as many flights as the move's first shift.
 fn cheapest_ways_off(
   problem: Problem,
   draft: Draft,
   prices: Prices,
   move: Move,
   strip: Size,
-  counts: Counts?,
 ) -> List<Shift> {
   study = problem.study
   var ways: List<(F64, Shift)?> = List.filled(study.strips.size, none)
   strips = List.filled_by(study.tracks.size, track => study.strip_of(track))
   on_strip = problem.open_tracks[move.period].filter(track => strips[track] == strip)
+  counts: Counts? = if problem.min_move > 1 {
+    draft.counts_for(move.period, move.shifts[0])
+  } else {
+    none
+  }
+
+  if counts is some(allowed) and allowed.is_empty() { return [] }
   for aircraft, by_track in draft.allocation[move.period] {
     own_prices = prices[aircraft]
     for from in on_strip {
@@ -199,8 +202,7 @@ fn cheapest_ways_off(
         if way is some((lowest, _)) and lowest <= price { continue }
         shift = Shift { aircraft, from, to }
         if shift.undoes(move.shifts[0]) { continue }
-        if counts is some(allowed)
-            and draft.counts_for(move.period, shift).intersection(allowed).is_empty() {
+        if counts is some(allowed) and not draft.counts_for(move.period, shift).overlaps(allowed) {
           continue
         }
 
