@@ -19,9 +19,10 @@ pub fn Counts.suit_row(edit self, change: Int, min_move: Int) {
 }
 
 fn Counts.remove(edit self, low: Int, high: Int) {
+  if high < max(low, 1) { return }
   for i in reverse 0..@spans.size {
     span = @spans[i]
-    if max(span.low, low) > min(span.high, high) { continue }
+    if span.high < low or span.low > high { continue }
     _ = @spans.swap_remove(i)
     @add(span.low, low - 1)
     @add(high + 1, span.high)

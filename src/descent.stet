@@ -149,5 +149,4 @@ fn move_if_free(problem: Problem, edit draft: Draft, move: Move) -> Bool {
   }
 
   draft.apply(problem, move, effect, flights, way: :back)
-  flights > 0
 }

@@ -156,11 +156,19 @@ pub fn Draft.keeps_cap(self, problem: Problem) -> Bool {
 }
 
 // Returns how many flights the move can take, given the flights that there are, their exits, the
-// bans and the strips' room.
+// bans and the strips' room. With a minimum move, it's only a bound on the move's `counts`.
 pub fn Draft.most_flights(self, problem: Problem, move: Move) -> Int {
-  if problem.min_move > 1 { return @counts(problem, move).at_most(Int.max_value()) }
-  var most = @most_that_fit(problem, move)
-  if most == 0 or @sharings.is_empty() { return most }
+  study = problem.study
+  var most = Int.max_value()
+  for shift in move.shifts {
+    if not @targets(problem, move.period, shift.aircraft, shift.from).has(shift.to) { return 0 }
+    most = min(most, @allocation[move.period][shift.aircraft][shift.from])
+    strip = study.strip_of(shift.to)
+    gain = problem.gain_of(move, strip)
+    if gain > 0 { most = min(most, @room[move.period][strip] / gain) }
+  }
+
+  if @sharings.is_empty() or problem.min_move > 1 { return most }
   for aircraft, shifts in move.shifts.group_by(shift => shift.aircraft) {
     pairs = shifts.map(shift => (shift.from, shift.to))
     most = @sharings[move.period][aircraft].most_places(:anywhere, pairs, most)
@@ -169,25 +177,15 @@ pub fn Draft.most_flights(self, problem: Problem, move: Move) -> Int {
   most
 }
 
-// This is at least `most_flights`, and is quicker, since it doesn't count each exit's flights.
-pub fn Draft.most_that_fit(self, problem: Problem, move: Move) -> Int {
-  study = problem.study
-  var most = Int.max_value()
-  for shift in move.shifts {
-    if not @targets(problem, move.period, shift.aircraft, shift.from).has(shift.to) { return 0 }
-    most = min(most, @allocation[move.period][shift.aircraft][shift.from])
-    strip = study.strip_of(shift.to)
-    gain = move.shifts.count(other => study.strip_of(other.to) == strip)
-      - move.shifts.count(other => study.strip_of(other.from) == strip)
-    if gain > 0 { most = min(most, @room[move.period][strip] / gain) }
-  }
-
-  most
+// Returns how many departures the strip gains for each flight that the move takes.
+pub fn Problem.gain_of(self, move: Move, strip: Size) -> Int {
+  move.shifts.count(shift => @study.strip_of(shift.to) == strip)
+    - move.shifts.count(shift => @study.strip_of(shift.from) == strip)
 }
 
 // With a minimum move, returns the numbers of flights that fit, and that suit each of the shifts.
 pub fn Draft.counts(self, problem: Problem, move: Move, way: Way = :anywhere) -> Counts {
-  var counts = Counts.up_to(@most_that_fit(problem, move))
+  var counts = Counts.up_to(@most_flights(problem, move))
   for shift in move.shifts {
     if not counts.is_empty() {
       counts = counts.intersection(@counts_for(move.period, shift, way))
@@ -203,9 +201,7 @@ pub fn Draft.counts_for(self, period: Size, shift: Shift, way: Way = :anywhere) 
   @sharings[period][shift.aircraft].counts(way, shift.from, shift.to)
 }
 
-// Returns whether the move can take one of its `counts`. It can't if flights would trade places, or
-// if two of its shifts need the same ones. This is slow, so it's asked last.
-pub fn Draft.can_take(self, move: Move, flights: Int, way: Way = :anywhere) -> Bool {
+fn Draft.can_send(self, move: Move, flights: Int, way: Way) -> Bool {
   move.shifts.group_by(shift => shift.aircraft).all((aircraft, shifts) => {
     pairs = shifts.map(shift => (shift.from, shift.to))
     @sharings[move.period][aircraft].can_send(way, pairs, flights)
@@ -220,9 +216,7 @@ pub fn Draft.rounded_down(
   flights: Int,
   way: Way = :anywhere,
 ) -> Int {
-  if problem.min_move == 1 { return flights }
-  count = @counts(problem, move, way).at_most(flights)
-  if count > 0 and @can_take(move, count, way) { count } else { 0 }
+  if problem.min_move == 1 { flights } else { @counts(problem, move, way).at_most(flights) }
 }
 
 // Returns the energy that each neighborhood gains for each flight that the move takes.
@@ -252,7 +246,9 @@ pub fn Draft.most_within_cap(self, problem: Problem, effect: [F64], most: Int) -
   flights.to_int() else panic("it's a whole number from 0 to `most`")
 }
 
-// `effect` is the move's, from `effect_of`.
+// `effect` is the move's, from `effect_of`. Returns whether any flights moved. With a minimum move,
+// even one of its `counts` can make flights trade places, or two shifts need the same ones. Then
+// none do.
 pub fn Draft.apply(
   edit self,
   problem: Problem,
@@ -260,10 +256,18 @@ pub fn Draft.apply(
   effect: [F64],
   flights: Int,
   way: Way = :anywhere,
-) {
+) -> Bool {
+  if flights == 0 { return false }
+
+  // A move mustn't stop halfway. One shift can't, and asking first would double the work.
+  if problem.min_move > 1 and move.shifts.size > 1 and not @can_send(move, flights, way) {
+    return false
+  }
+
   for shift in move.shifts {
-    if flights > 0 and not @sharings.is_empty() {
-      @sharings[move.period][shift.aircraft].send(way, shift.from, shift.to, flights)
+    if not @sharings.is_empty()
+        and not @sharings[move.period][shift.aircraft].send(way, shift.from, shift.to, flights) {
+      return false
     }
 
     transfer(edit @allocation[move.period][shift.aircraft], shift.from, shift.to, flights)
@@ -277,6 +281,7 @@ pub fn Draft.apply(
   }
 
   for i, edit energy in @energies { energy += F64(flights) * effect[i] }
+  true
 }
 
 fn transfer(edit counts: List<Int>, from: Size, to: Size, amount: Int) {

@@ -8,7 +8,7 @@ test "a move leaves the draft as a fresh one would be" {
   exposure = Exposure.of_neighborhoods(study)
   problem = Problem(study, exposure, 3)
   var draft = Draft(problem, study.today)
-  draft.apply(problem, westward, problem.effect_of(westward), 25)
+  expect draft.apply(problem, westward, problem.effect_of(westward), 25)
 
   fresh = Draft(problem, [[[65, 35]]])
   expect draft.allocation == fresh.allocation and draft.room == [[140]]

@@ -641,6 +641,34 @@ test "a small change to one exit can't join a large one to another" with scenari
   )
 }
 
+test "flights are fitted on two nearly full strips, by changes of different sizes" with scenarios {
+  files = Files {
+    ..banned_files(),
+    runways: "runway,strip,x_m,y_m,heading_deg,max_tailwind_kt,departures_per_hour\n"
+      + "09,09/27,-1500,0,90,5,0.8\n27,09/27,1500,0,270,5,0.8\n18,18/36,0,-500,180,5,1.4\n",
+    tracks: "track,runway,x_m,y_m\n"
+      + "east,09,5000,0\nwest,27,-5000,0\nsouth,18,0,-5000\nmoor,18,-1400,-5000\n",
+    neighborhoods: "neighborhood,x_m,y_m,population\nEastfield,7000,0,20000\nSouthtown,0,-6500,20000\n",
+    periods: "period,hours,wind_from_deg,wind_kt,penalty_db\nday,10,0,0,0\n",
+    annoyance: "level_db,percent_annoyed\n30,0\n45,9\n65,49\n",
+    traffic: "period,aircraft,track,flights\n"
+      + "day,jet,east,5\nday,jet,south,6\nday,heavy,south,3\nday,heavy,moor,5\n",
+    bans: none,
+  }
+
+  with_files(files, () => {
+    expect run_command("s --cap 1 --min-move 4").stdout.contains("""
+      day     jet       09      east       5         0
+      day     jet       27      west       0         4
+      day     jet       18      south      6         0
+      day     jet       18      moor       0         7
+      day     heavy     27      west       0         4
+      day     heavy     18      south      3         3
+      day     heavy     18      moor       5         1
+      """)
+  })
+}
+
 test "a minimum move of 1 adds a line to the summary, and no more" with scenarios {
   with_files(each(banned_files(), exit_files()), () => {
     expect run_command("s --cap 3 --min-move 1").stdout

@@ -69,7 +69,7 @@ const batch_size = 4
 
 // The first try follows the true gradient. The others begin with distorted prices, and every second
 // one with scattered flights too, which leads them to other minima. One in each batch ends by
-// wandering.
+// wandering, and with a minimum move they all do.
 fn try_from(problem: Problem, best: Draft, number: Int) -> Draft {
   var rng = random.stream(1, number), start = copy best
   if number % 2 == 1 { scatter(problem, edit start, edit rng) }
@@ -83,7 +83,7 @@ fn try_from(problem: Problem, best: Draft, number: Int) -> Draft {
   var draft = if skips_tolls { start } else { relax(problem, start, prices, span_db) else best }
   descend(problem, edit draft)
   draft.recount(problem)
-  if number % 4 == 2 { wander(problem, draft, edit rng) } else { draft }
+  if number % 4 == 2 or problem.min_move > 1 { wander(problem, draft, edit rng) } else { draft }
 }
 
 // Sends groups of flights to random tracks, whatever the cap. Half the time, flights of a random
@@ -102,7 +102,7 @@ fn scatter(problem: Problem, edit draft: Draft, edit rng: random.Rng) {
         }
 
         flights = draft.rounded_down(problem, move, draft.most_flights(problem, move))
-        draft.apply(problem, move, problem.effect_of(move), flights)
+        _ = draft.apply(problem, move, problem.effect_of(move), flights)
       }
     }
   }

@@ -2,7 +2,7 @@
 // spec. The model shares only the sound of a single flight with the program.
 import ./annoyance { Annoyance }
 import ./flight { Flight, Point }
-import ./samples { calm, curve_through, jet, town_and_village }
+import ./samples { calm, curve_through, jet, on_two_strips, town_and_village }
 import ./study { Allocation, Amount, Ban, Exit, Neighborhood, Period, Runway, Strip, Track }
 
 // Each runway has one track. The first two share a strip, and today's traffic fills or nearly fills
@@ -418,6 +418,33 @@ fn places_with_minimum(
   ways.filter_map((places, (_, has_small)) => if has_small { none } else { places })
 }
 
+test "with a minimum move, the search finds the best of all allocations on tiny airports" {
+  set_time_limit(300s)
+  is_restricted = each(false, true)
+  var gains = 0
+  for seed in 0..200 {
+    (limit, min_move) = (SampleCap.all[1 + seed % 3], 2 + seed / 3 % 3)
+    study = if is_restricted { restricted_study(seed, 1, 12) } else { random_study(seed, 1, 12) }
+    model = Model(study)
+    seconds = places_with_minimum(study, 0, 1, min_move)
+    var lowest = F64.infinity()
+    for first in places_with_minimum(study, 0, 0, min_move) {
+      for second in seconds {
+        allocation: Allocation = [[first, second]]
+        if model.allows(allocation, limit.db) and (not is_restricted or model.can_fly(allocation)) {
+          lowest = min(lowest, model.annoyed(allocation))
+        }
+      }
+    }
+
+    plan = share_out(study, limit.cap, usual_tries(study), min_move)
+    expect model.annoyed(plan.allocation).is_near(lowest, 1e-6)
+    if lowest < model.annoyed(study.today) { gains += 1 }
+  }
+
+  expect gains >= 50
+}
+
 type SampleMinimum = Int where 2 <= it <= 12
 
 test "with a minimum move, a plan keeps every rule, and no flights trade places" (
@@ -456,4 +483,14 @@ test "with a minimum move, flights only go back for free as far as that minimum"
   study.annoyance.percent_by_level = curve_through([(44.0, 0.0), (44.01, 100.0)])
   (min_move, moved) = each((10, 22), (22, 22), (30, 30), (40, 40), (41, 0))
   expect share_out(study, 7, 8, min_move).allocation == [[[90 - moved, 10 + moved]]]
+}
+
+test "a large change is trimmed, and not lost, if a small one would have made room for it" {
+  // The west strip has room for 17 more, or for 20 if three quiet flights left it.
+  var study = on_two_strips(9, 2)
+  loud = jet([(0.0, 1000.0, 160.0, 100.0), (1000.0, 1000.0, 160.0, 100.0)])
+  study = Study { ..study, fleet: study.fleet + [loud], today: [[[0, 3], [50, 0]]] }
+  expect share_out(study, 40, 8).allocation == [[[3, 0], [30, 20]]]
+  expect share_out(study, 40, 8, 10).allocation == [[[0, 3], [33, 17]]]
+  expect share_out(study, 40, 8, 18).allocation == study.today
 }

@@ -120,7 +120,7 @@ pub fn Sharing.most_places(self, way: Way, pairs: [(Size, Size)], most: Int) -> 
 // Returns how many places can go from one track to another, and leave no small change.
 pub fn Sharing.counts(self, way: Way, from: Size, to: Size) -> Counts {
   var counts = Counts()
-  for chain in @chains(@shares, way, from, to) { counts.add_all(@counts_of(@shares, way, chain)) }
+  @each_chain(@shares, way, from, to, chain => counts.add_all(@counts_of(@shares, way, chain)))
   counts
 }
 
@@ -134,9 +134,10 @@ pub fn Sharing.can_send(self, way: Way, pairs: [(Size, Size)], count: Int) -> Bo
   true
 }
 
-// `count` is one that `can_send` allows. With no minimum move, that's any up to `most_places`.
-pub fn Sharing.send(edit self, way: Way, from: Size, to: Size, count: Int) {
-  shares = @after_sending(@shares, way, from, to, count) else panic("there are no hops for a shift")
+// Does nothing, and returns false, if a minimum move rules it out. With no minimum, `count` is at
+// most what `most_places` returns.
+pub fn Sharing.send(edit self, way: Way, from: Size, to: Size, count: Int) -> Bool {
+  shares = @after_sending(@shares, way, from, to, count) else return false
 
   // The targets only depend on which exits have flights that may leave each track.
   keeps_targets = every exit, tracks in @tracks {
@@ -148,6 +149,7 @@ pub fn Sharing.send(edit self, way: Way, from: Size, to: Size, count: Int) {
 
   @shares = shares
   if not keeps_targets { @find_targets() }
+  true
 }
 
 fn Sharing.after_sending(
@@ -160,18 +162,20 @@ fn Sharing.after_sending(
 ) -> Shares? {
   if @min_move == 1 {
     var after = copy shares
-    return if @carry(edit after, way, from, to, count) == count { after } else { none }
+    if @carry(edit after, way, from, to, count) < count { panic("there are no hops for a shift") }
+    return after
   }
 
   var outcomes = List<Shares>()
-  for chain in @chains(shares, way, from, to) {
-    if not @counts_of(shares, way, chain).has(count) { continue }
+  @each_chain(shares, way, from, to, chain => {
+    if not @counts_of(shares, way, chain).has(count) { return }
     var after = copy shares
     follow(edit after, chain, count)
     outcomes.push(after)
-  }
+  })
 
-  after = try outcomes.min_by(outcome => @moved(outcome))
+  after = outcomes.swap_remove(try outcomes.find_min_by(outcome => @moved(outcome)))
+  if @tracks.size == 1 { return after }
   places = List.filled_by(after[0].size, track => after.sum(by_track => by_track[track]))
 
   // No sharing can move fewer flights than the tracks gain.
@@ -201,21 +205,23 @@ fn Sharing.has_small_change(self, shares: Shares) -> Bool {
   }
 }
 
-// Returns each way to get a place from one track to another in one hop, or else a shortest chain.
-fn Sharing.chains(self, shares: Shares, way: Way, from: Size, to: Size) -> List<List<Hop>> {
-  var chains = List<List<Hop>>()
-  if from == to { return chains }
+// Visits each way to get a place from one track to another in one hop, or else a shortest chain.
+fn Sharing.each_chain(self, shares: Shares, way: Way, from: Size, to: Size, visit: fn([Hop])) {
+  if from == to { return }
+  var is_direct = false
   for exit, tracks in @tracks {
-    if @may_leave(shares, way, exit, from) > 0
-        and tracks.has(to)
-        and @may_arrive(shares, way, exit, to) > 0 {
-      chains.push([Hop { exit, from, to }])
+    if @may_leave(shares, way, exit, from) <= 0 or @may_arrive(shares, way, exit, to) <= 0 {
+      continue
     }
+
+    if not tracks.has(to) { continue }
+    visit([Hop { exit, from, to }])
+    is_direct = true
   }
 
-  if not chains.is_empty() { return chains }
+  if is_direct { return }
   chain = @shortest_chain(shares, way, from, to)
-  if chain.is_empty() { [] } else { [chain] }
+  if not chain.is_empty() { visit(chain) }
 }
 
 fn Sharing.counts_of(self, shares: Shares, way: Way, chain: [Hop]) -> Counts {

@@ -98,7 +98,7 @@ test "places can be sent just as far as some shares could fill them" (
         and fillable.has(shifted(places, pairs, count)))
   }
 
-  for (from, to) in pairs { sharing.send(:anywhere, from, to, most) }
+  for (from, to) in pairs { expect sharing.send(:anywhere, from, to, most) }
   expect all.has(sharing.shares) and places_of(sharing.shares) == shifted(places, pairs, most)
   expect sharing.targets == Sharing(today, tracks, places_of(sharing.shares)).targets
 }
@@ -132,7 +132,7 @@ test "with a minimum move, each shift leaves the fewest moves and no small chang
     if not sharing.can_send(:anywhere, [(from, to)], count) { continue }
     expect sharing.counts(:anywhere, from, to).has(count) and sharing.targets[from].has(to)
     places = shifted(places_of(sharing.shares), [(from, to)], count)
-    sharing.send(:anywhere, from, to, count)
+    expect sharing.send(:anywhere, from, to, count)
     ways = all.filter(shares => places_of(shares) == places)
     expect ways.has(sharing.shares)
     expect ways.all(way => moves(today, way) >= moves(today, sharing.shares))
@@ -149,7 +149,7 @@ fn listed(counts: Counts) -> List<Int> {
 test "a change can grow, shrink to the minimum or be undone, and two exits' flights don't add up" {
   var sharing = Sharing([[9, 0], [14, 0]], [[0, 1], [0, 1]], [23, 0], min_move: 10)
   expect listed(sharing.counts(:anywhere, 0, 1)) == [10, 11, 12, 13, 14]
-  sharing.send(:anywhere, 0, 1, 12)
+  expect sharing.send(:anywhere, 0, 1, 12)
   expect sharing.shares == [[9, 0], [2, 12]]
   expect listed(sharing.counts(:anywhere, 0, 1)) == [1, 2]
   expect listed(sharing.counts(:back, 1, 0)) == [1, 2, 12]
@@ -157,8 +157,8 @@ test "a change can grow, shrink to the minimum or be undone, and two exits' flig
 
 test "flights don't trade places to make a small change out of two large ones" {
   var sharing = Sharing([[10, 0], [0, 30]], [[0, 1], [0, 1]], [10, 30], min_move: 10)
-  sharing.send(:anywhere, 0, 1, 10)
+  expect sharing.send(:anywhere, 0, 1, 10)
   expect not sharing.can_send(:anywhere, [(1, 0)], 13)
-  sharing.send(:anywhere, 1, 0, 20)
+  expect sharing.send(:anywhere, 1, 0, 20)
   expect sharing.shares == [[10, 0], [10, 20]]
 }

@@ -84,19 +84,10 @@ fn offer<G: Guide>(
       else with_room_further_off(problem, draft, prices, alone)
       else break
     if not guide.is_worth_trying(price_of(move, prices)) { break }
-    effect = problem.effect_of(move)
-
-    // The guide wants none of most moves, so a minimum move is only looked at once it wants some.
-    most = if problem.min_move > 1 {
-      draft.most_that_fit(problem, move)
-    } else {
-      draft.most_flights(problem, move)
-    }
-
+    (effect, most) = (problem.effect_of(move), draft.most_flights(problem, move))
     wanted = guide.flights_to_move(problem, draft, effect, most)
     flights = rounded(problem, guide, draft, move, effect, wanted)
-    if flights == 0 { break }
-    draft.apply(problem, move, effect, flights)
+    if not draft.apply(problem, move, effect, flights) { break }
     has_moved = true
     if wanted < most { break }
   }
@@ -117,13 +108,8 @@ fn rounded<G: Guide>(
   if problem.min_move == 1 or wanted == 0 { return wanted }
   counts = draft.counts(problem, move)
   (below, above) = (counts.at_most(wanted), counts.at_least(wanted) else 0)
-  flights = if below == wanted {
-    wanted
-  } else {
-    guide.best_of(problem, draft, effect, [below, above].filter(count => count > 0))
-  }
-
-  if flights > 0 and draft.can_take(move, flights) { flights } else { 0 }
+  if below == wanted { return wanted }
+  guide.best_of(problem, draft, effect, [below, above].filter(count => count > 0))
 }
 
 const max_shifts = 3
@@ -169,7 +155,7 @@ fn overfilled_strip(problem: Problem, draft: Draft, move: Move) -> Size? {
   if wanted == vacated or room >= problem.min_move { return none }
 
   // Fewer flights than the minimum can add to a change that's already large enough.
-  if room > 0 and draft.most_flights(problem, move) > 0 { none } else { wanted }
+  if room > 0 and not draft.counts(problem, move).is_empty() { none } else { wanted }
 }
 
 // Returns the cheapest shift from this strip to each other that the move hasn't landed on. With a

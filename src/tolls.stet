@@ -26,10 +26,12 @@ const late_stiffening = 1.1
 pub fn relax(problem: Problem, take draft: Draft, prices: [F64], span_db: F64) -> Draft? {
   scale = problem.burden(problem.limits)
   if scale == 0.0 { return none }
-  var best: Draft? = none, lowest = F64.infinity()
+  var best: Draft? = none, lowest = F64.infinity(), was_idle = false
   var tolls = Tolls(problem, prices, first_stiffness * scale)
   for round in 0..settling_rounds + tightening_rounds {
-    _ = sweep(problem, tolls, edit draft)
+    // With a minimum move, the tolls can take many rounds to shift anything, and a sweep is slower.
+    rests = problem.min_move > 1 and was_idle
+    was_idle = not rests and not sweep(problem, tolls, edit draft)
     draft.recount(problem)
     if draft.keeps_cap(problem) {
       burden = problem.burden(draft.energies)
