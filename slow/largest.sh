@@ -1,6 +1,6 @@
 #!/bin/sh
-# Audits the built program, $PROGRAM, at the size of a major airport, without exits and with them.
-# It takes about 15 minutes.
+# Audits the built program, $PROGRAM, at the size of a major airport, without exits, with them,
+# and with a minimum move. It takes about 25 minutes.
 set -eu
 tests=$(cd "$(dirname "$0")/../test" && pwd)
 folder=$(mktemp -d)
@@ -8,3 +8,5 @@ trap 'rm -r "$folder"' EXIT
 cd "$folder"
 python3 "$tests/large.py" 24 30 36 2000
 python3 "$tests/large_exits.py" 24 30 36 2000
+rm exits.csv
+python3 "$tests/large_minimum.py" 24 30 36 2000

@@ -91,6 +91,12 @@ def audit_moves(study, shares):
         assert all(lowest[b] <= lowest[a] + cost for a, b, cost in edges), f"{group} trades places"
 
 
+def audit_min_move(study, shares, min_move):
+    """Checks rule 15."""
+    for key in shares | study.shares:
+        assert abs(shares[key] - study.shares[key]) not in range(1, min_move), f"{key} changes too little"
+
+
 def audit_runway_use(study, proposed, sections):
     """Checks rules 2 and 9."""
     before, after = (totals(flights, lambda p, a, t: (p, study.runway_of[t]["strip"]))
@@ -136,7 +142,7 @@ def audit_neighborhoods(study, levels, sections):
     expect_equal(sorted(listed), sorted(study.neighborhoods), "the neighborhoods")
 
 
-def audit_summary(study, shares, levels, cap, sections):
+def audit_summary(study, shares, levels, cap, min_move, sections):
     """Checks rules 4 and 5."""
     before, after = (sum(study.annoyed(name, pair[i]) for name, pair in levels.items())
                      for i in range(2))
@@ -148,7 +154,10 @@ def audit_summary(study, shares, levels, cap, sections):
     departures, annoyed, largest_rise, *rest = sections.pop("Summary")
     exits, bans = (f"{count:,} {noun}{'s' * (count != 1)}" for count, noun in [
         (len(study.exits) * study.has_exits, "exit"), (len(study.bans), "ban")])
-    expect_equal(rest, [f"Restrictions    {exits}, {bans}"] * study.is_restricted, "the restrictions")
+    last_lines = [f"Restrictions    {exits}, {bans}"] * study.is_restricted
+    if min_move:
+        last_lines.append(f"Minimum move    {min_move:,} flight{'s' * (min_move != 1)}")
+    expect_equal(rest, last_lines, "the restrictions and the minimum move")
     flights, moved = sum(study.today.values()), sum((study.shares - shares).values())
     hours = f"{float(study.hours):,.4f}".rstrip("0").rstrip(".")
     expect_equal(departures, f"Departures      {flights:,} in {hours} hours, with {moved:,} moved",
@@ -231,13 +240,13 @@ def audit_maps(study, proposed, sections, cell_step):
             f"the maps show {symbols} at {row, column}, for {before} dB and then {after} dB")
 
 
-def audit(folder, cap, cell_step=1):
+def audit(folder, cap, cell_step=1, min_move=None):
     """Fails unless the report keeps every rule, and returns the model's findings.
 
     To save time, `cell_step` checks only one in so many of the maps' cells.
     """
-    report = subprocess.check_output([os.environ["PROGRAM"], folder, "--cap", str(cap)],
-                                     encoding="utf-8")
+    options = ["--cap", str(cap)] + (["--min-move", str(min_move)] if min_move else [])
+    report = subprocess.check_output([os.environ["PROGRAM"], folder, *options], encoding="utf-8")
     sections = {}
     for section in report.split("\n\n"):
         title, *lines = section.splitlines()
@@ -246,12 +255,14 @@ def audit(folder, cap, cell_step=1):
     study = Study(folder)
     shares = audit_allocation(study, sections)
     audit_moves(study, shares)
+    if min_move:
+        audit_min_move(study, shares, min_move)
     proposed = without_exits(shares)
     audit_runway_use(study, proposed, sections)
     places = map(place_of, study.neighborhoods.values())
     levels = dict(zip(study.neighborhoods, study.levels(places, [study.today, proposed])))
     audit_neighborhoods(study, levels, sections)
-    findings = audit_summary(study, shares, levels, cap, sections)
+    findings = audit_summary(study, shares, levels, cap, min_move, sections)
     audit_maps(study, proposed, sections, cell_step)
     assert not sections, f"these sections weren't audited: {list(sections)}"
     return findings

@@ -84,8 +84,8 @@ def write_traffic():
     return today
 
 
-def audit_airport():
-    _, before, after, largest_rise = audit(".", CAP, cell_step=7)
+def audit_airport(min_move=None):
+    _, before, after, largest_rise = audit(".", CAP, cell_step=7, min_move=min_move)
     print(f"{before:.1f} people are annoyed today, and {after:.1f} as proposed")
     assert round(largest_rise, 2) == CAP
     assert after < 0.95 * before

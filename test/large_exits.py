@@ -26,21 +26,22 @@ def write_exits(today):
     write("traffic", "period aircraft exit track flights", rows)
 
 
-def seconds_to_run():
+def seconds_to_run(*options):
     start = time.monotonic()
-    subprocess.check_output([os.environ["PROGRAM"], ".", "--cap", str(CAP)])
+    subprocess.check_output([os.environ["PROGRAM"], ".", "--cap", str(CAP), *options])
     return time.monotonic() - start
 
 
-write_airport()
-write_fleet()
-traffic = write_traffic()
-if sys.argv[1:]:
-    plain = seconds_to_run()
-    write_exits(traffic)
-    with_exits = seconds_to_run()
-    print(f"It takes {plain:.0f} s without exits, and {with_exits:.0f} s with them")
-    assert with_exits <= 2 * plain
-else:
-    write_exits(traffic)
-audit_airport()
+if __name__ == "__main__":
+    write_airport()
+    write_fleet()
+    traffic = write_traffic()
+    if sys.argv[1:]:
+        plain = seconds_to_run()
+        write_exits(traffic)
+        with_exits = seconds_to_run()
+        print(f"It takes {plain:.0f} s without exits, and {with_exits:.0f} s with them")
+        assert with_exits <= 2 * plain
+    else:
+        write_exits(traffic)
+    audit_airport()

@@ -3,8 +3,8 @@
 
 Strips, runways and periods each have their own limits, hours and penalties, and the columns and
 rows are shuffled, so a value that's taken from the wrong one shows in the report. Each is
-audited as it is, and again with exits, bans or both. The optional arguments are the first seed and
-the one after the last.
+audited as it is, and again with exits, bans or both, and both times with a minimum move too. The
+optional arguments are the first seed and the one after the last.
 """
 import csv
 import math
@@ -163,6 +163,21 @@ def expect_no_easy_gain(study, cap, findings):
                 assert annoyed > findings.annoyed_as_proposed, f"{left} can go back to {taken}"
 
 
+def audit_with_and_without_minimum(study, cap, cell_step):
+    """The minimum is one of the usual proposal's changes, or one more than that."""
+    usual = audit(".", cap, cell_step)
+    expect_no_easy_gain(study, cap, usual)
+    changes = sorted(((usual.shares - study.shares) + (study.shares - usual.shares)).values()) or [2]
+    min_move = min(changes[seed // 2 % len(changes)] + seed % 2, 1_000_000)
+    findings = audit(".", cap, cell_step=2300, min_move=min_move)
+
+    # If the usual proposal has no small change, the minimum shouldn't cost anything. The two searches
+    # may fit their last few flights under the cap differently, and a tenth of a person is printed.
+    if min_move <= changes[0]:
+        slack = 0.1 + 0.001 * (usual.annoyed_today - usual.annoyed_as_proposed)
+        assert findings.annoyed_as_proposed <= usual.annoyed_as_proposed + slack, "a gain is lost"
+
+
 def write_study(origin):
     """Draws until no runways face each other on different strips. Any such study must be refused."""
     while True:
@@ -181,10 +196,10 @@ for seed in range(FIRST_SEED, END_SEED):
     center, cap_db = near([0, 0], 1e6), rng.choice([0, 0.01, 0.75, 3, 100])
     try:
         write_study(center)
-        expect_no_easy_gain(Study("."), cap_db, audit(".", cap_db, cell_step=23))
+        audit_with_and_without_minimum(Study("."), cap_db, cell_step=23)
         for restrict in rng.choice([[write_exits], [write_bans], [write_exits, write_bans]]):
             restrict(Study("."))
-        expect_no_easy_gain(Study("."), cap_db, audit(".", cap_db, cell_step=230))
+        audit_with_and_without_minimum(Study("."), cap_db, cell_step=230)
     except Exception:
         print(f"seed {seed} failed")
         raise
