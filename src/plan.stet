@@ -393,15 +393,16 @@ proof fn totals_limit_exits(study: Study, allocation: Allocation, by_exit: [Allo
   }
 }
 
+spec fn is_same_or_far(before: Int, after: Int, min_move: Int) -> Bool {
+  after == before or after >= before + min_move or after <= before - min_move
+}
+
 // No row differs from today's by 1 to `min_move` - 1 flights.
 pub spec fn has_no_small_change(today: Allocation, allocation: Allocation, min_move: Int) -> Bool {
   every period, by_aircraft in allocation {
     every aircraft, by_track in by_aircraft {
       every track, flights in by_track {
-        today.get(period) is some(types)
-          and types.get(aircraft) is some(tracks)
-          and tracks.get(track) is some(before)
-          and (flights == before or flights >= before + min_move or flights <= before - min_move)
+        is_same_or_far(today[period][aircraft][track], flights, min_move)
       }
     }
   }
@@ -426,11 +427,16 @@ pub spec fn keeps_min_move(
 }
 
 fn differs_a_little(today: Allocation, allocation: Allocation, min_move: MinMove) -> Bool {
+  proved require covers(today, allocation)
   claim result == not has_no_small_change(today, allocation, min_move)
 
   for period, by_aircraft in allocation {
     for aircraft, by_track in by_aircraft {
       for track, flights in by_track {
+        invariant every done in 0..track {
+          is_same_or_far(today[period][aircraft][done], by_track[done], min_move)
+        }
+
         if 0 < (flights - today[period][aircraft][track]).abs() < min_move { return true }
       }
     }
@@ -445,6 +451,7 @@ fn has_small_change(
   by_exit: [Allocation],
   min_move: MinMove,
 ) -> Bool {
+  proved require keeps_exits(study, allocation, by_exit)
   claim result == not keeps_min_move(study, allocation, by_exit, min_move)
 
   if study.exits.is_empty() { return differs_a_little(study.today, allocation, min_move) }

@@ -41,6 +41,11 @@ data Line { period: Size, aircraft: Size, exit: Size, track: Size, today: Int, p
 
 // Returns a line for each group of flights. Without exits, they all count as going to the first.
 fn allocation_lines(plan: Plan) -> List<Line> {
+  // No tower is asked to brief a change of fewer flights than the minimum.
+  claim if plan.min_move is some(least) {
+    every line in result { not (1 <= (line.proposed - line.today).abs() <= least - 1) }
+  }
+
   study = plan.study
   today = if study.exits.is_empty() { [study.today] } else { study.exits.map(exit => exit.today) }
   proposed = if study.exits.is_empty() { [plan.allocation] } else { plan.by_exit }
