@@ -143,6 +143,7 @@ fn move_if_free(problem: Problem, edit draft: Draft, move: Move) -> Bool {
     count = (free + too_many) / 2
   }
 
+  // The burden can rise on the way back and fall again, so fewer flights may not be free.
   flights = draft.rounded_down(problem, move, free, :back)
   if flights < free and problem.burden_after(draft.energies, effect, flights) > burden {
     return false

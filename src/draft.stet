@@ -1,6 +1,6 @@
 // An allocation that the search is working on, and the moves that change it. Every move keeps the
-// flight counts, the exits, the bans, the capacities, the tailwind limits and the minimum move. The
-// cap is left to the caller.
+// flight counts, the exits, the bans, the tailwind limits and the minimum move. It keeps the
+// capacities too, if it takes no more than `most_flights`. The cap is left to the caller.
 //
 // An exit makes no difference to the noise, so a move only says which tracks gain and lose flights.
 // The draft works out which exits' flights have to move for that, however many there are.

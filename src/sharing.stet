@@ -152,6 +152,8 @@ pub fn Sharing.send(edit self, way: Way, from: Size, to: Size, count: Int) -> Bo
   true
 }
 
+// With a minimum move, all `count` places go by one chain. If flights would then have traded
+// places, they're shared again, so long as that makes no small change.
 fn Sharing.after_sending(
   self,
   shares: Shares,
@@ -302,10 +304,11 @@ fn Sharing.last_hops(self, shares: Shares, way: Way, start: Size) -> List<Hop?> 
   hops
 }
 
+// A row that's unchanged, and has fewer flights than the minimum move, can't lose any.
 fn Sharing.may_leave(self, shares: Shares, way: Way, exit: Size, track: Size) -> Int {
   flights = shares[exit][track]
   match way {
-    :anywhere if flights < @min_move and flights == @today[exit][track] => 0
+    :anywhere if 0 < flights < @min_move and flights == @today[exit][track] => 0
     :anywhere => flights
     :back => flights - @today[exit][track]
   }

@@ -1,6 +1,5 @@
 // One pass over a draft, which offers a guide every way to shift a group of flights.
 import math
-import ./counts { Counts }
 import ./draft { Draft, Move, Problem, Shift }
 
 // Decides which moves are made.
@@ -79,14 +78,33 @@ fn offer<G: Guide>(
   var has_moved = false
   for _ in 0..max_offers {
     if draft.allocation[period][shift.aircraft][shift.from] == 0 { break }
-    alone = Move { period, shifts: [shift] }
-    move = with_room(problem, draft, prices, alone)
-      else with_room_further_off(problem, draft, prices, alone)
-      else break
+    var move = made_to_fit(problem, draft, prices, period, shift, _ => true) else break
     if not guide.is_worth_trying(price_of(move, prices)) { break }
+
+    // It's slow to ask which ways to make room suit a minimum move, and the cheapest often does.
+    if problem.min_move > 1 and move.shifts.size > 1 and draft.counts(problem, move).is_empty() {
+      counts = draft.counts_for(period, shift)
+      if counts.is_empty() { break }
+      move = made_to_fit(
+        problem,
+        draft,
+        prices,
+        period,
+        shift,
+        other => draft.counts_for(period, other).overlaps(counts),
+      ) else break
+      if not guide.is_worth_trying(price_of(move, prices)) { break }
+    }
+
     (effect, most) = (problem.effect_of(move), draft.most_flights(problem, move))
     wanted = guide.flights_to_move(problem, draft, effect, most)
-    flights = rounded(problem, guide, draft, move, effect, wanted)
+    if wanted == 0 { break }
+    flights = if problem.min_move > 1 {
+      rounded(problem, guide, draft, move, effect, wanted)
+    } else {
+      wanted
+    }
+
     if not draft.apply(problem, move, effect, flights) { break }
     has_moved = true
     if wanted < most { break }
@@ -105,31 +123,55 @@ fn rounded<G: Guide>(
   effect: [F64],
   wanted: Int,
 ) -> Int {
-  if problem.min_move == 1 or wanted == 0 { return wanted }
   counts = draft.counts(problem, move)
   (below, above) = (counts.at_most(wanted), counts.at_least(wanted) else 0)
   if below == wanted { return wanted }
   guide.best_of(problem, draft, effect, [below, above].filter(count => count > 0))
 }
 
+// Returns the shift, with any others that have to make room for it.
+inline fn made_to_fit(
+  problem: Problem,
+  draft: Draft,
+  prices: Prices,
+  period: Size,
+  shift: Shift,
+  suits: fn(Shift) -> Bool,
+) -> Move? {
+  with_room(problem, draft, prices, Move { period, shifts: [shift] }, suits)
+    else with_room_further_off(problem, draft, prices, Move { period, shifts: [shift] }, suits)
+}
+
 const max_shifts = 3
 
 // If the move's last shift lands on a full strip, adds the cheapest shifts that make room there.
-fn with_room(problem: Problem, draft: Draft, prices: Prices, take move: Move) -> Move? {
+fn with_room(
+  problem: Problem,
+  draft: Draft,
+  prices: Prices,
+  take move: Move,
+  suits: fn(Shift) -> Bool,
+) -> Move? {
   wanted = overfilled_strip(problem, draft, move) else return move
   if move.shifts.size == max_shifts { return none }
-  cheapest_ways_off(problem, draft, prices, move, wanted)
+  cheapest_ways_off(problem, draft, prices, move, wanted, suits)
     .filter_map(next => {
       var longer = copy move
       longer.shifts.push(next)
-      with_room(problem, draft, prices, longer)
+      with_room(problem, draft, prices, longer, suits)
     })
     .min_by(longer => price_of(longer, prices))
 }
 
 // Exits and bans can leave no way to make room in `max_shifts`. Returns one of the shortest that
 // there are. It visits each strip once, as comparing all the longer ways would take too long.
-fn with_room_further_off(problem: Problem, draft: Draft, prices: Prices, move: Move) -> Move? {
+fn with_room_further_off(
+  problem: Problem,
+  draft: Draft,
+  prices: Prices,
+  move: Move,
+  suits: fn(Shift) -> Bool,
+) -> Move? {
   study = problem.study
   if study.strips.size <= max_shifts { return none }
   var queue: List<Move> = [move], reached = Set<Size>(), at = 0
@@ -137,7 +179,7 @@ fn with_room_further_off(problem: Problem, draft: Draft, prices: Prices, move: M
     wanted = overfilled_strip(problem, draft, shorter) else return shorter
     if not reached.has(wanted) {
       reached.add(wanted)
-      ways = cheapest_ways_off(problem, draft, prices, shorter, wanted)
+      ways = cheapest_ways_off(problem, draft, prices, shorter, wanted, suits)
       queue.append(ways.map(next => Move { ..shorter, shifts: shorter.shifts + [next] }))
     }
 
@@ -148,7 +190,7 @@ fn with_room_further_off(problem: Problem, draft: Draft, prices: Prices, move: M
 }
 
 // Returns the strip that the move's last shift lands on, if it has no room.
-fn overfilled_strip(problem: Problem, draft: Draft, move: Move) -> Size? {
+inline fn overfilled_strip(problem: Problem, draft: Draft, move: Move) -> Size? {
   vacated = problem.study.strip_of(move.shifts[0].from)
   wanted = problem.study.strip_of(move.shifts[move.shifts.size - 1].to)
   room = draft.room[move.period][wanted]
@@ -158,26 +200,19 @@ fn overfilled_strip(problem: Problem, draft: Draft, move: Move) -> Size? {
   if room > 0 and not draft.counts(problem, move).is_empty() { none } else { wanted }
 }
 
-// Returns the cheapest shift from this strip to each other that the move hasn't landed on. With a
-// minimum move, it has to be able to take as many flights as the move's first shift.
+// Returns the cheapest suitable shift from this strip to each other that the move hasn't landed on.
 fn cheapest_ways_off(
   problem: Problem,
   draft: Draft,
   prices: Prices,
   move: Move,
   strip: Size,
+  suits: fn(Shift) -> Bool,
 ) -> List<Shift> {
   study = problem.study
   var ways: List<(F64, Shift)?> = List.filled(study.strips.size, none)
   strips = List.filled_by(study.tracks.size, track => study.strip_of(track))
   on_strip = problem.open_tracks[move.period].filter(track => strips[track] == strip)
-  counts: Counts? = if problem.min_move > 1 {
-    draft.counts_for(move.period, move.shifts[0])
-  } else {
-    none
-  }
-
-  if counts is some(allowed) and allowed.is_empty() { return [] }
   for aircraft, by_track in draft.allocation[move.period] {
     own_prices = prices[aircraft]
     for from in on_strip {
@@ -187,12 +222,7 @@ fn cheapest_ways_off(
         edit way = ways[strips[to]]
         if way is some((lowest, _)) and lowest <= price { continue }
         shift = Shift { aircraft, from, to }
-        if shift.undoes(move.shifts[0]) { continue }
-        if counts is some(allowed) and not draft.counts_for(move.period, shift).overlaps(allowed) {
-          continue
-        }
-
-        way = (price, shift)
+        if not shift.undoes(move.shifts[0]) and suits(shift) { way = (price, shift) }
       }
     }
   }

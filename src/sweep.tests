@@ -28,6 +28,6 @@ test "a move goes round three full strips if that's cheapest" {
   // Each type saves 1 on the next track, and pays 5 on the one after.
   prices: List<List<F64>> = [[0.0, -1.0, 5.0], [5.0, 0.0, -1.0], [-1.0, 5.0, 0.0]]
   first = Move { period: 0, shifts: [shifts[0]] }
-  expect with_room(problem, Draft(problem, study.today), prices, first)
+  expect with_room(problem, Draft(problem, study.today), prices, first, _ => true)
     == Move { period: 0, shifts }
 }
