@@ -13,7 +13,15 @@ example/ is a made-up airport. Its report begins:
     Largest rise    3.00 dB, with a cap of 3.00 dB
     Restrictions    4 exits, 2 bans
 
-`--cap` is in dB, with up to two decimals. `--tries N` sets how many times to search. The same study and options always give the same report. The exit code is 1 for a mistake in the study, 2 for a wrong option or a file that can't be read, and 3 if output was lost.
+`--cap` is in dB, with up to two decimals. `--tries N` sets how many times to search. `--min-move N` leaves out small changes, as described below. The same study and options always give the same report. The exit code is 1 for a mistake in the study, 2 for a wrong option or a file that can't be read, and 3 if output was lost.
+
+### Leaving out small changes
+That proposal sends one turboprop a year from `coast` to `west-north`, which no tower would brief. With `--min-move N`, where N is a whole number from 1 to 1,000,000, each row of the allocation either stays as it is today or changes by at least N flights, up or down. Exactly N is enough. The summary then ends with a line such as `Minimum move    1,000 flights`.
+
+- Each row is judged by itself, over all of its period's hours. Small changes in different periods, types, exits or tracks don't add up to a large one.
+- The search looks for the kindest proposal within that rule, so the other rows may differ from those without the option. The example still gains 5.9% with `--min-move 10`, and 5.2% with `--min-move 1000`.
+- Flights still never just trade places, even where that would turn a small change into two large ones.
+- If no change is left, the report says that nothing kinder than today was found. `--min-move 1` gives the same allocation as no option.
 
 ## A study
 A study is a folder of eight CSV files in UTF-8, and two optional ones for exits and bans. Columns may be in any order, and others are ignored. Places are in meters east (`x_m`) and north (`y_m`) of any origin, and directions are in degrees clockwise from that north.
@@ -66,13 +74,16 @@ These would give a believable but wrong report. The rules can't catch every such
 
 **The cap protects the listed points.** Places between them can rise by more, as the map of the change shows. List every place that matters, with a population of 0 if need be.
 
-**The allocation is the best that was found,** and a better one may exist. The search finds the best one on all 1,700 tiny airports in the tests (500 of them with exits and bans), where every allocation can be tried, but on one of 1,600 small random airports, a looser cap gave a proposal that was 2.5% worse. More `--tries` can help. The example takes under a second. An airport with 24 periods, 30 aircraft types, 36 tracks and 2,000 neighborhoods takes about 45 seconds on four cores. With eight exits of nine tracks each, it took from 0.5 to 1.5 times as long, depending on the traffic.
+**The allocation is the best that was found,** and a better one may exist. The search finds the best one on all 1,700 tiny airports that the tests try with no minimum move (500 of them with exits and bans), where every allocation can be tried, but on one of 1,600 small random airports, a looser cap gave a proposal that was 2.5% worse. More `--tries` can help. The example takes under a second. An airport with 24 periods, 30 aircraft types, 36 tracks and 2,000 neighborhoods takes about 45 seconds on four cores. With eight exits of nine tracks each, it took from 0.5 to 1.5 times as long, depending on the traffic.
+
+**With `--min-move`, the search is a different one,** and can end a little better or worse even if the usual proposal has no small change. It finds the best allocation on all 400 tiny airports that the tests try that way. On 2,000 larger ones, with up to 40 flights in a row, it missed 4, by at most 3% of the gain. With a cap of 0.01 dB it has missed by much more, as the usual search does with fewer tries. A run usually takes about as long as without the option, and the slowest that was measured took 1.6 times as long. On a tiny airport with hundreds of `--tries`, it can take about twice as long.
 
 ## What's proved, and what's tested
 **Checked on every run.** The search isn't proved. Its answer goes through a check, which is proved to pass an allocation that keeps these rules, and no other. If the search ever broke one, the program would stop and print no report.
 - Each aircraft type has exactly as many whole flights in each period as it has today.
 - With exits, so does each exit, and its flights are all on tracks that serve it. The exits' flights add up to those that the capacities and the levels are judged on.
 - No flight matches all the filled cells of any ban.
+- With `--min-move N`, no row of the allocation differs from today's by 1 to N - 1 flights.
 - Every runway belongs to a strip, and neither a strip nor a runway has more departures in a period than the strip's rate times the hours.
 - Two runways that face each other have no more departures between them than one strip has room for. Working out which face each other is only tested.
 - No flight uses a runway that's closed by its tailwind. Working out which are closed is only tested.
@@ -82,7 +93,8 @@ These would give a believable but wrong report. The rules can't catch every such
 - A study is only accepted if today's traffic keeps the capacities and the bans and uses no closed runway, and if the runways that were found to face each other are on the same strip.
 - A study is only accepted if every thrust in its profiles is from half of its noise table's lowest to one and a half times the highest, give or take a float's rounding. Reading the thrusts from the files, and the rule for a table with one thrust, are only tested.
 - An exits.csv or a bans.csv only counts as absent if the system says that nothing has that name.
-- The search is given the study that was read, and the `--cap` and `--tries` from the command line.
+- The search is given the study that was read, and the `--cap`, `--tries` and `--min-move` from the command line.
+- The rows that the allocation's table is made from keep the minimum move. Printing them is only tested.
 - A run that succeeds, other than for `--help`, prints the report and the maps of the plan that passed the check, and nothing else. Laying that plan out as tables and maps is only tested.
 - If a file can't be read or the study is refused, nothing goes to standard output and the exit code isn't 0.
 
@@ -90,7 +102,7 @@ The proofs don't say that the program finishes, that it never panics, or that it
 
 **Only tested.** That's the rest: reading the files (and so the rule on line breaks, which exits and bans they list, and the other refusals about those), the levels, how good the search is, that the fewest flights move, and every printed figure.
 - test/audit.py takes only the proposed allocation from the built program's report. It works out the limits, levels, tables and maps again from the CSV files, by a model in Python, and compares them. The model shares no code with the program, but it follows the same acoustic method, so it can't show that the method is right.
-- That audit runs on the example, on 100 small random airports and on a large one. Each is audited with restrictions and without. The audit checks every cell of the example's maps at a cap of 3, and at least a sample of the others'. slow/largest.sh runs it at the size above, and checks that exits don't double the time.
+- That audit runs on the example, on 100 small random airports and on a large one. Each is audited with restrictions and without, and with a minimum move too. The audit checks every cell of the example's maps at a cap of 3, and at least a sample of the others'. slow/largest.sh runs it at the size above, and checks that neither exits nor a minimum move doubles the time.
 - The audit also checks that no ring of flights could trade places and leave fewer moved.
-- On the small airports, moving any single flight mustn't help, and no moved flight may be free to go back.
-- The tests in src/ compare levels with sums done by hand, and with adding up a flight 2 m at a time. They check that extra points on a track change nothing, and that levels don't jump from one place to the next. They compare the search with trying every allocation, on the 200 tiny airports that it was tuned on, on 1,000 others, and on 500 with exits and bans. They compare the sharing of places among exits with trying every way.
+- On the small airports with no minimum move, moving any single flight mustn't help, and no moved flight may be free to go back. A minimum that their usual proposal already keeps mustn't cost more than 0.1% of the gain and a tenth of a person.
+- The tests in src/ compare levels with sums done by hand, and with adding up a flight 2 m at a time. They check that extra points on a track change nothing, and that levels don't jump from one place to the next. They compare the search with trying every allocation, on the 200 tiny airports that it was tuned on, on 1,000 others, on 500 with exits and bans, and on 400 with a minimum move. They compare the sharing of places among exits with trying every way.
