@@ -1,6 +1,6 @@
 #!/bin/sh
 # Audits the built program, $PROGRAM, at the size of a major airport, without exits, with them,
-# and with a minimum move. It takes about 25 minutes.
+# and with a minimum move. It takes about half an hour.
 set -eu
 tests=$(cd "$(dirname "$0")/../test" && pwd)
 folder=$(mktemp -d)
