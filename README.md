@@ -79,7 +79,7 @@ These would give a believable but wrong report. The rules can't catch every such
 **With `--min-move`, the search is a different one,** and can end a little better or worse even if the usual proposal has no small change. It finds the best allocation on all 400 tiny airports that the tests try that way. On 2,000 larger ones, with up to 40 flights in a row, it missed 4, by at most 3% of the gain. With a cap of 0.01 dB it has missed by much more, as the usual search does with fewer tries. A run usually takes about as long as without the option, and the slowest that was measured took 1.6 times as long. On a tiny airport with hundreds of `--tries`, it can take about twice as long.
 
 ## What's proved, and what's tested
-**Checked on every run.** The search isn't proved. Its answer goes through a check, which is proved to pass an allocation that keeps these rules, and no other. If the search ever broke one, the program would stop and print no report.
+**Checked on every run.** The search isn't proved. Its answer goes through a check, which is proved to pass an allocation that keeps these rules, and no other. If the search ever broke one, the program would stop and print no report. The check doesn't say that the answer is the kindest, since today's traffic would pass it too.
 - Each aircraft type has exactly as many whole flights in each period as it has today.
 - With exits, so does each exit, and its flights are all on tracks that serve it. The exits' flights add up to those that the capacities and the levels are judged on.
 - No flight matches all the filled cells of any ban.
@@ -92,11 +92,10 @@ These would give a believable but wrong report. The rules can't catch every such
 **Proved.**
 - A study is only accepted if today's traffic keeps the capacities and the bans and uses no closed runway, and if the runways that were found to face each other are on the same strip.
 - A study is only accepted if every thrust in its profiles is from half of its noise table's lowest to one and a half times the highest, give or take a float's rounding. Reading the thrusts from the files, and the rule for a table with one thrust, are only tested.
-- An exits.csv or a bans.csv only counts as absent if the system says that nothing has that name.
 - The search is given the study that was read, and the `--cap`, `--tries` and `--min-move` from the command line.
-- The rows that the allocation's table is made from keep the minimum move. Printing them is only tested.
-- A run that succeeds, other than for `--help`, prints the report and the maps of the plan that passed the check, and nothing else. Laying that plan out as tables and maps is only tested.
-- If a file can't be read or the study is refused, nothing goes to standard output and the exit code isn't 0.
+- A run that succeeds, other than for `--help`, prints the report and the maps of the allocation that passed the check, and nothing else. Laying it out as tables and maps is only tested, though the rows for its table are proved to keep the minimum move.
+- If the study is refused, or the run stops at a file that can't be read, nothing goes to standard output and the exit code isn't 0.
+- The step that looks for exits.csv or bans.csv only reports it absent if the system says that nothing has that name. That a file which is there is always used, and stops the run if it can't be read, is only tested.
 
 The proofs don't say that the program finishes, that it never panics, or that it accepts a good study.
 
