@@ -78,3 +78,80 @@ README.md or NOTES.md names each of these gaps. The figures are for example/, at
 - About 2,200 more against a separate search by annealing. It beat the program by over 15% of the gain (and three people) just once, and broke rule 12 to do so.
 - Each file doubled, reversed and cut short. Byte-order marks, line endings, quotes, repeated columns, odd names and numbers, links, and a study inside another. A file that's cut inside its last number is read as it stands, which nothing could detect.
 - A billion flights, 19,600 neighborhoods, a track of 5,000 points, and README.md's largest airport, which took 46 s.
+
+## 2027-01-09, a second review, at f67e037
+Two more bugs. In each, the report says that nothing kinder than today was found, when a much kinder allocation keeps every rule. README.md allows the search to miss the best allocation, but these miss the whole gain. No run panicked. The code hasn't changed, so bugs 1 and 2 above still stand.
+
+### Bug 3: with a curve that counts the people above a level, a loud town is left under its track
+Take profiles.csv and noise.csv from example/, and add these. The curve counts everyone at 55 dB or more, as a noise contour does.
+
+    runways.csv        runway,strip,x_m,y_m,heading_deg,max_tailwind_kt,departures_per_hour
+                       09,09/27,0,0,90,5,40
+    tracks.csv         track,runway,x_m,y_m
+                       town,09,3000,0
+                       sea,09,3000,0
+                       sea,09,6000,-4000
+    neighborhoods.csv  neighborhood,x_m,y_m,population
+                       Town,7000,0,30000
+    annoyance.csv      level_db,percent_annoyed
+                       54,0
+                       55,100
+    periods.csv        period,hours,wind_from_deg,wind_kt,penalty_db
+                       day,12,90,5,0
+                       evening,4,90,5,5
+                       night,8,90,5,10
+    traffic.csv        period,aircraft,track,flights
+                       day,turboprop,town,50
+                       day,narrowbody,town,50
+                       day,widebody,town,50
+                       evening,turboprop,town,15
+                       evening,narrowbody,town,15
+                       evening,widebody,town,15
+                       night,turboprop,town,5
+                       night,narrowbody,town,5
+                       night,widebody,town,5
+
+**The right answer** for `--cap 3` sends the flights over the sea, and spares all 30,000 people. SPEC.md asks it to "lower the total on the user's annoyance curve", and nobody else could lose. Given every flight on `sea` as today's traffic, the program itself puts Town at 44.19 dB, with nobody annoyed.
+
+**What it did:** it moved no flights, left Town at 66.56 dB, and printed "30,000.0 people today, 30,000.0 as proposed (nothing kinder than today was found)".
+
+With Town at 9000, where it gets 63.65 dB, it spares everyone, so it's the worst-hit places that are given up on. `--tries 2000` solves the case above. But with Town at 9000, twice the flights and the curve `44,0` and `45,100`, even `--tries 20000` finds nothing, though `sea` would give 40.29 dB. A curve that levels off below 100% fails too, such as `50,0`, `55,30` and `90,30`.
+
+### Bug 4: at a cap of 0, it finds nothing where over 1,800 people could be spared
+Copy example/, delete the rows for Westgate and Canal Side from neighborhoods.csv, and run it with `--cap 0`, which asks what can be done if nobody may lose.
+
+**The right answer** is at least as kind as these moves, which take the people annoyed from 21,486.5 to 19,647.2 (-8.6%). No level rises, by test/model.py. Given the result as today's traffic, the program accepts it and prints that figure. It's a short list, and not the best: with fractions of flights, a linear program spares about 4,500.
+
+    period            aircraft    exit   from           to             flights
+    evening-westerly  widebody    WEST   west-straight  west-south     1138
+    evening-easterly  turboprop   WEST   east-north     river          228
+    evening-light     turboprop   EAST   east-straight  hills          279
+    evening-light     widebody    WEST   west-straight  west-south     570
+    night-westerly    turboprop   EAST   coast          west-north     38
+    night-westerly    widebody    WEST   west-straight  west-south     209
+    night-easterly    narrowbody  EAST   hills          east-straight  38
+    night-light       turboprop   EAST   east-straight  hills          108
+    night-light       turboprop   NORTH  river          east-straight  75
+    night-light       narrowbody  WEST   west-straight  west-south     518
+    night-light       narrowbody  SOUTH  west-straight  west-south     216
+    night-light       narrowbody  SOUTH  moor           west-south     16
+    night-light       narrowbody  EAST   east-straight  west-north     20
+    night-light       narrowbody  EAST   east-straight  coast          7
+    night-light       widebody    WEST   west-straight  west-south     207
+
+**What it did:** it moved no flights, and said that nothing kinder than today was found, even with `--tries 20000`.
+
+It isn't only this study. Of 400 random airports at a cap of 0, it found nothing on 15 where the linear program spared over five people, though whole flights may not always allow that. On the worst, with no exits or bans, whole flights could spare 1,807 of 31,288. There it also spared just 44 at a cap of 0.01, where 2,539 was possible.
+
+### For the owner to decide
+- **Moves in different periods can cancel out.** At a cap of 3, the example sends 1,418 SOUTH narrowbodies from `moor` to `west-straight` in `day-westerly`, and at least as many the other way in `day-light`. Undoing both keeps every limit and changes no level, so 2,836 of its 27,490 moves are for nothing. Rule 12 only looks within a period.
+- **A looser cap can do worse, by more than README.md's 2.5%.** Give the example the curve `40,0`, `44.99,0`, `45,9.4`, `50,17.9`, `55,26.7`, `60,36` and `70,55.5`, which counts nobody below 45 dB. It spares 442.5 people at a cap of 0.1, but 393.1 at 0.5, where the linear program spares 621.
+- **Large studies can take minutes, with no sign of progress.** README.md's largest airport took 97 s here, 197 s at a cap of 0, and 324 s with its daytime strips full. This machine's speed varied by about two times, so those are rough.
+
+### What I tried
+The first review looked mostly at `--min-move` and at damaged files, so I looked at the usual search, the annoyance curve and the study's size.
+- The example with eight curves (smooth, banded and steps) at 11 caps, with exits and without. At a cap of 0, also with one or two neighborhoods left out.
+- 400 random airports at three caps, against a separate search by linear programming. At caps of 0.5 and 3, the program never fell short by over a quarter of the gain (and five people).
+- test/audit.py on 300 more, with those curves, full strips, bans, minimum moves and caps up to 100. All passed.
+- 150 tracks, 100 types, 40 exits, and the example cut into 8,757 periods of about an hour.
+- Thousands separators, short rows, wildcards in bans, odd spellings of `--cap`, a linked folder, a full disk and a single core. I read the acoustics, the maps and the tables, and found nothing wrong.
